@@ -1,0 +1,35 @@
+import system { FakeDisk }
+
+with Fs, Disk, FileInfo, FileControl = FakeDisk.new()
+
+fn sample_change() -> Change {
+  Change { old_size: 4, writes: Map.of_pairs([(0, copy "AB".bytes), (4, copy "EF".bytes)]) }
+}
+
+fn commit_to_file(change: Change) { commit("journal", io.open_to_write("file"), change) }
+
+test "a change is written, and leaves no journal" {
+  io.save("file", "abcd")
+  commit_to_file(sample_change())
+  expect io.read_text("file") == "ABcdEF" and unfinished("journal") is none
+}
+
+test "after a power cut at any point, the file is old or new, and new if that was promised" {
+  io.save("file", "abcd")
+  Disk.power_loss_after = each(0..14)
+  var is_promised = true
+  commit_to_file(sample_change()) catch e { is_promised = e is OnlyJournaled(_) }
+  Disk.restart(each(0..10))
+
+  if unfinished("journal") is some(change) { commit_to_file(change) }
+  text = io.read_text("file")
+  expect text == "ABcdEF" or (text == "abcd" and not is_promised)
+}
+
+test "a journal that's changed or cut short is reported" (position: u8, is_cut: Bool) {
+  var saved = encode(sample_change())
+  at = Int(position) % saved.size
+  if is_cut { saved.truncate(at) } else { saved[at] ^= 1 }
+  io.save("journal", saved)
+  expect unfinished("journal") fails Damaged { .. }
+}
