@@ -1,0 +1,232 @@
+// A file of numbered pages, each with a checksum, that changes only in whole commits.
+//
+// It's kept in a folder, as `pages`, beside a `journal` during a commit and a `writer.lock`. One
+// writer at a time has it open. Readers are only kept out while that writer commits.
+import crc
+import io
+import ./damage { Damaged }
+import ./journal
+
+pub type PageSize = Int where 64 <= it <= 65_536, "has to be from 64 to 65536"
+pub type PageId = Size
+
+// Page 0 is the header, so its number can also end a list of pages.
+pub const no_page: PageId = 0
+
+pub type OpenError = no_index | exists
+
+const magic = "recoll01"
+const header_size = 28
+const checksum_size = 4
+
+data Header { page_size: PageSize, page_count: Size, first_free: PageId }
+
+// `staged` has whole pages by their offsets: for a writer its next commit, and for a reader a
+// commit that's only in the journal. A writer's `_writer_lock` is held until this is dropped.
+pub type Pages {
+  folder: Path,
+  file: io.File,
+  _writer_lock: io.File?,
+  header: Header,
+  saved_size: Size,
+  staged: Map<Size, List<u8>> = Map(),
+}
+
+// Nothing is there for others to open until the first commit.
+pub fn create(folder: Path, page_size: PageSize) -> Pages {
+  io.make_folders(folder)
+  file = io.open_to_write("{folder}/pages")
+  lock = become_writer(folder, file)
+  if file.size() > 0 { fail OpenError.exists }
+  header = Header { page_size, page_count: 1, first_free: no_page }
+  Pages { folder, file, _writer_lock: lock, header, saved_size: 0 }
+}
+
+pub fn open_to_write(folder: Path) -> Pages {
+  file = io.open_to_write("{folder}/pages", create: false) catch io.Error { reason: :missing, .. } {
+    fail OpenError.no_index
+  }
+
+  lock = become_writer(folder, file)
+  header = read_header(file, Map())
+  Pages { folder, saved_size: file.size(), file, _writer_lock: lock, header }
+}
+
+// The pages stay as they are until the result is dropped. This writes nothing, even after a crash.
+pub fn open_to_read(folder: Path) -> Pages {
+  file = io.open("{folder}/pages") catch io.Error { reason: :missing, .. } {
+    fail OpenError.no_index
+  }
+
+  lock_in_turn(folder, file, shared: true)
+  staged = journal.unfinished("{folder}/journal")?.writes else Map()
+  header = read_header(file, staged)
+  Pages { folder, saved_size: file.size(), file, _writer_lock: none, header, staged }
+}
+
+// Waits for any other writer, and finishes a commit that the last one left.
+fn become_writer(folder: Path, file: io.File) -> io.File {
+  lock = io.open_to_write("{folder}/writer.lock", durable: false)
+  lock.lock()
+  if journal.unfinished("{folder}/journal") is some(change) {
+    // The journaled change is an earlier command's, so don't let a failure suggest otherwise.
+    commit_change(folder, file, change) catch journal.OnlyJournaled(failed) { fail failed.cause }
+  }
+
+  lock
+}
+
+// Locks aren't granted in order, so whoever waits for the file holds the folder's lock meanwhile.
+// That stops a repair from taking the file again and again ahead of a reader, and the reverse.
+fn lock_in_turn(folder: Path, file: io.File, shared: Bool = false) {
+  _turn = io.lock("{folder}/")
+  file.lock(shared: shared)
+}
+
+fn commit_change(folder: Path, file: io.File, change: journal.Change) {
+  lock_in_turn(folder, file)
+  journal.commit("{folder}/journal", file, change)
+  file.unlock() catch cause { fail journal.OnlyJournaled { cause } }
+}
+
+// After a failure, the pages have to be opened again.
+pub fn Pages.commit(edit self) {
+  require @_writer_lock is not none
+
+  @stage(0, encode_header(@header))
+  writes = replace(edit @staged, Map())
+  commit_change(@folder, @file, journal.Change { old_size: @saved_size, writes })
+  @saved_size = @header.page_count * @header.page_size
+}
+
+pub fn Pages.page_size(self) -> PageSize { @header.page_size }
+pub fn Pages.count(self) -> Size { @header.page_count }
+
+// How many bytes a page holds.
+pub fn Pages.capacity(self) -> Size { @header.page_size - checksum_size }
+
+pub fn Pages.read(self, id: PageId) -> List<u8> {
+  if not 0 < id < @count() {
+    fail Damaged { problem: "there's a link to page {id}, which isn't there" }
+  }
+
+  read_page(@file, @staged, @header.page_size, id)
+}
+
+// The rest of the page is filled with zeros.
+pub fn Pages.write(edit self, id: PageId, take contents: List<u8>) {
+  require 0 < id < @count()
+
+  @stage(id, contents)
+}
+
+fn Pages.stage(edit self, id: PageId, take page: List<u8>) {
+  require page.size <= @capacity()
+
+  page.reserve_exact(@header.page_size - page.size)
+  page.grow_to(@capacity(), 0)
+  page.put_le32(checksum(id, page))
+  @staged[id * @header.page_size] = page
+}
+
+// Returns a page that's all zeros.
+pub fn Pages.allocate(edit self) -> PageId {
+  var id = @header.first_free
+  if id == no_page {
+    id = @header.page_count
+    @header.page_count += 1
+  } else {
+    @header.first_free = link_in(@read(id))
+  }
+
+  @write(id, [])
+  id
+}
+
+pub fn Pages.release(edit self, id: PageId) {
+  @write(id, page_linked_to(@header.first_free))
+  @header.first_free = id
+}
+
+pub fn Pages.free_pages(self) -> List<PageId> { @chain(@header.first_free) }
+
+// A page in a list of pages starts with the number of the next.
+pub const link_size = 8
+
+pub fn page_linked_to(next: PageId) -> List<u8> { copy u64(next).le_bytes()[..] }
+
+pub fn link_in(page: [u8]) -> PageId {
+  PageId.of(page.load_le64(0)) else fail Damaged { problem: "a link to a page is out of range" }
+}
+
+// Passes on each page of the list that starts at `first`.
+pub fn Pages.follow<E>(self, first: PageId, visit: fn(PageId, [u8]) fails E | Damaged) {
+  var id = first
+  for _ in 0..@count() {
+    if id == no_page { return }
+    page = @read(id)
+    visit(id, page)
+    id = link_in(page)
+  }
+
+  fail Damaged { problem: "the pages after page {first} are linked in a circle" }
+}
+
+pub fn Pages.chain(self, first: PageId) -> List<PageId> {
+  var ids = List<PageId>()
+  @follow(first, (id, _) => ids.push(id))
+  ids
+}
+
+// The page's number is part of its checksum, to catch a good page in the wrong place.
+fn checksum(id: PageId, contents: [u8]) -> u32 {
+  crc.crc32c(crc.crc32c(0, u64(id).le_bytes()), contents)
+}
+
+fn read_page(file: io.File, staged: Map<Size, List<u8>>, size: PageSize, id: PageId) -> List<u8> {
+  var page = read_bytes(file, staged, id * size, size)
+    else fail Damaged { problem: "the file ends before page {id}" }
+
+  end = size - checksum_size
+  if page.load_le32(end) != checksum(id, page[..end]) {
+    fail Damaged { problem: "page {id} fails its checksum" }
+  }
+
+  page.truncate(end)
+  page
+}
+
+fn read_bytes(file: io.File, staged: Map<Size, List<u8>>, offset: Size, size: Size) -> List<u8>? {
+  if staged.get(offset) is some(page) { return copy try page.slice(0, size) }
+  file.read_exact(offset, size)
+}
+
+fn encode_header(header: Header) -> List<u8> {
+  var page = copy magic.bytes
+  page.put_le32(u32(header.page_size))
+  page.put_le64(u64(header.page_count))
+  page.put_le64(u64(header.first_free))
+  page
+}
+
+fn decode_header(page: [u8]) -> Header? {
+  if not page.starts_with(magic) { return none }
+  page_size = try PageSize.of(try page.le32(8))
+  page_count = try Size.of(try page.le64(12))
+  if page_count == 0 or Size.of(i128(page_count) * page_size) is none { return none }
+  Header { page_size, page_count, first_free: try PageId.of(try page.le64(20)) }
+}
+
+fn read_header(file: io.File, staged: Map<Size, List<u8>>) -> Header {
+  if staged.is_empty() and file.size() == 0 { fail OpenError.no_index }
+  start = read_bytes(file, staged, 0, header_size)
+    else fail Damaged { problem: "the file ends in its header" }
+
+  header = decode_header(start) else fail Damaged { problem: "the header isn't an index's" }
+  _ = read_page(file, staged, header.page_size, 0)
+  if staged.is_empty() and file.size() != header.page_count * header.page_size {
+    fail Damaged { problem: "the file isn't the size that its header gives" }
+  }
+
+  header
+}

@@ -1,0 +1,104 @@
+import system { FakeDisk }
+import tasks
+
+with Fs, Disk, FileInfo, FileControl = FakeDisk.new()
+
+fn create_with(texts: [Str]) {
+  var pages = create("index", 64)
+  for text in texts {
+    id = pages.allocate()
+    pages.write(id, copy text.bytes)
+  }
+
+  pages.commit()
+}
+
+fn text_of(id: PageId) -> Text { open_to_read("index").read(id).cut(0).0.utf8_lossy() }
+
+test "only committed pages last" {
+  create_with(["one", "two"])
+  var pages = open_to_write("index")
+  pages.write(1, copy "changed".bytes)
+  expect pages.read(1).starts_with("changed") and text_of(1) == "one"
+  pages.commit()
+  expect text_of(1) == "changed" and text_of(2) == "two"
+}
+
+test "an index is created once, and isn't there until its first commit" {
+  expect open_to_read("index") fails OpenError.no_index
+  _ = create("index", 64)
+  expect open_to_write("index") fails OpenError.no_index
+  create_with(["one"])
+  expect create("index", 64) fails OpenError.exists
+}
+
+test "released pages are used again, and come back blank" {
+  create_with(["one", "two", "three"])
+  var pages = open_to_write("index")
+  pages.release(1)
+  pages.release(3)
+  expect pages.free_pages() == [3, 1]
+  expect [pages.allocate(), pages.allocate(), pages.allocate()] == [3, 1, 4]
+  expect pages.read(3).all(byte => byte == 0)
+}
+
+fn change_both_pages() {
+  var pages = open_to_write("index")
+  for id in 1..=2 { pages.write(id, copy "new".bytes) }
+  pages.commit()
+}
+
+test "after a power cut, a reader sees what the next writer recovers" {
+  create_with(["old", "old"])
+  Disk.power_loss_after = each(0..14)
+  change_both_pages() catch _ {}
+  Disk.restart(each(0..10))
+
+  seen = [text_of(1), text_of(2)]
+  expect seen == ["old", "old"] or seen == ["new", "new"]
+  _ = open_to_write("index")
+  expect [text_of(1), text_of(2)] == seen and not io.exists("index/journal")
+}
+
+test "a reader gets in while a writer commits again and again" {
+  create_with(["0"])
+  seen = tasks.map_index(2, task => {
+    if task == 0 {
+      var pages = open_to_write("index")
+      for round in 1..=50 {
+        pages.write(1, copy "{round}".bytes)
+        pages.commit()
+        _ = tasks.sleep(1ms)
+      }
+    } else {
+      _ = tasks.sleep(10ms)
+    }
+
+    text_of(1).to_int()
+  })
+
+  expect seen[0] == 50 and seen[1] is some(round) and 0 < round < 50
+}
+
+test "any changed byte, and any cut, is reported" {
+  create_with(["one"])
+  var saved = io.read("index/pages")
+  at = each(1..128)
+  if each(true, false) { saved.truncate(at) } else { saved[at] ^= 0x40 }
+  io.save("index/pages", saved)
+  expect text_of(1) fails Damaged { .. }
+}
+
+test "a good page in the wrong place is reported" {
+  create_with(["one", "two"])
+  saved = io.read("index/pages")
+  io.save("index/pages", concat([saved[..128], saved[64..128]]))
+  expect text_of(2) fails Damaged { problem: "page 2 fails its checksum" }
+}
+
+test "a list of pages that never ends is reported" {
+  create_with(["one"])
+  var pages = open_to_write("index")
+  pages.write(1, page_linked_to(1))
+  expect pages.chain(1) fails Damaged { .. }
+}
