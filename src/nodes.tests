@@ -1,0 +1,39 @@
+import system { FakeDisk }
+
+with Fs, Disk, FileInfo, FileControl = FakeDisk.new()
+
+fn leaf_of(names: [Text]) -> Node { :leaf(names.map(name => Entry { name, value: "" })) }
+
+fn branch_of(keys: [Text]) -> Node {
+  :branch(Branch { keys, children: List.filled_by(keys.size + 1, index => PageId(index + 1)) })
+}
+
+test "joining undoes a split, and neither half is empty" (sizes: List<u8>, is_leaf: Bool) {
+  names = sizes.map(size => "x".repeat(size))
+  whole = if is_leaf { leaf_of(names) } else { branch_of(names) }
+  if not whole.should_split(node_overhead) { return }
+
+  var left = copy whole
+  (divider, right) = left.split()
+  expect left.content_size() > 0 and right.content_size() > 0
+  expect left.join(divider, right) and left == whole
+}
+
+test "a split divides the bytes, and not the count" {
+  var left = leaf_of(["a".repeat(40), "b", "c", "d"])
+  expect left.split() == ("b", leaf_of(["b", "c", "d"]))
+}
+
+test "a commit saves the nodes that were added and changed" {
+  var store = Store(pages.create("index", 64))
+  first = store.add(leaf_of(["a"]))
+  second = store.add(leaf_of(["b".repeat(200)]))
+  store.commit()
+  store.node_to_change(first) = branch_of(["c"])
+  expect store.remove(second) == leaf_of(["b".repeat(200)])
+  store.commit()
+
+  var reader = Store(pages.open_to_read("index"))
+  expect reader.with_node(first, node => node == branch_of(["c"]))
+  expect reader.file.free_pages().size == reader.file.count() - 2
+}
