@@ -1,0 +1,147 @@
+// A B+ tree of entries, which keeps its own copy of the rules that it's sorted by.
+import ./collation { Key, Rules }
+import ./damage { Damaged }
+import ./nodes { Branch, Entry, Node, Store }
+import ./pages { PageId }
+import ./records
+import ./weights { Table }
+
+// All that has to be saved to open the tree again.
+pub data Head { root: PageId, rules: PageId, size: Size }
+
+pub type Tree { pub readonly head: Head, pub readonly rules: Rules }
+
+// Every branch has at least two children, so no file has room for a deeper tree.
+const max_levels = 64
+
+fn too_deep() -> Damaged {
+  Damaged { problem: "a tree's branches are linked in a circle" }
+}
+
+pub fn create(edit store: Store, take rules: Rules) -> Tree {
+  head = Head { root: store.add(:leaf([])), rules: store.file.allocate(), size: 0 }
+  records.save(edit store.file, head.rules, rules.table)
+  Tree { head, rules }
+}
+
+pub fn open(store: Store, head: Head) -> Tree {
+  Tree { head, rules: Rules(records.load<Table>(store.file, head.rules)) }
+}
+
+// A branch on the way to a leaf, and the position of the child that was taken.
+data Turn { branch: PageId, child: Int }
+
+// Where a key's entry is, or would go.
+data Spot { path: List<Turn>, leaf: PageId, at: Int, is_found: Bool }
+
+fn Tree.seek(self, edit store: Store, key: Key) -> Spot {
+  var spot = Spot { path: [], leaf: @head.root, at: 0, is_found: false }
+  for _ in 0..max_levels {
+    id = spot.leaf
+    is_done = store.with_node(id, node => match node {
+      :branch(branch) => {
+        child = branch.keys.partition_point(name => @rules.compare(name, key) is not :after)
+        spot.path.push(Turn { branch: id, child })
+        spot.leaf = branch.children[child]
+        false
+      }
+      :leaf(entries) => {
+        spot.at = entries.partition_point(entry => @rules.compare(entry.name, key) is :before)
+        spot.is_found =
+          entries.get(spot.at) is some(entry) and @rules.compare(entry.name, key) is :equal
+        true
+      }
+    })
+
+    if is_done { return spot }
+  }
+
+  fail too_deep()
+}
+
+fn entry_at(edit store: Store, spot: Spot) -> Entry? {
+  if not spot.is_found { return none }
+  store.with_node(spot.leaf, node => {
+    :leaf(entries) = node else panic("a search ends at a leaf")
+    copy entries[spot.at]
+  })
+}
+
+// Returns the entry whose name counts as equal to this one.
+pub fn Tree.find(self, edit store: Store, name: Str) -> Entry? {
+  entry_at(edit store, @seek(edit store, @rules.key(name)))
+}
+
+// If a name that counts as equal is there already, this changes nothing and returns that entry.
+pub fn Tree.insert(edit self, edit store: Store, take entry: Entry) -> Entry? {
+  spot = @seek(edit store, @rules.key(entry.name))
+  if spot.is_found { return entry_at(edit store, spot) }
+
+  :leaf(entries) = edit store.node_to_change(spot.leaf) else panic("a search ends at a leaf")
+  entries.insert(spot.at, entry)
+  @head.size += 1
+  @rebalance(edit store, spot.path, spot.leaf)
+  none
+}
+
+// Restores the tree's shape after a change to the node at the end of `path`.
+fn Tree.rebalance(edit self, edit store: Store, path: [Turn], changed: PageId) {
+  var id = changed
+  for turn in reverse path {
+    if not split_if_full(edit store, turn, id) { return }
+    id = turn.branch
+  }
+
+  if is_full(edit store, id) {
+    @head.root = store.add(:branch(Branch { keys: [], children: [id] }))
+    _ = split_if_full(edit store, Turn { branch: @head.root, child: 0 }, id)
+  }
+}
+
+fn is_full(edit store: Store, id: PageId) -> Bool {
+  room = store.room()
+  store.with_node(id, node => node.should_split(room))
+}
+
+// Returns whether the node was split, which changes its parent.
+fn split_if_full(edit store: Store, turn: Turn, id: PageId) -> Bool {
+  if not is_full(edit store, id) { return false }
+  (divider, right) = store.node_to_change(id).split()
+  right_id = store.add(right)
+  :branch(parent) = edit store.node_to_change(turn.branch) else panic("a turn is at a branch")
+  parent.keys.insert(turn.child, divider)
+  parent.children.insert(turn.child + 1, right_id)
+  true
+}
+
+// `divider` is the branch key between this leaf and the one before, wherever that key is kept.
+pub data Leaf { divider: Text?, depth: Int, entries: List<Entry> }
+
+// Visits the leaves in order, and returns the page of every node.
+pub fn Tree.walk<E>(
+  self,
+  store: Store,
+  visit: fn(take Leaf) fails E | Damaged,
+) -> ignorable List<PageId> {
+  var ids = List<PageId>(), pending: List<(PageId, Text?, Int)> = [(@head.root, none, 0)]
+  while pending.pop() is some((id, divider, depth)) {
+    if depth == max_levels or ids.size == store.file.count() { fail too_deep() }
+    ids.push(id)
+    match take store.copy_of(id) {
+      :leaf(entries) => visit(Leaf { divider, depth, entries })
+      :branch(branch) => {
+        for index, key in reverse branch.keys {
+          pending.push((branch.children[index + 1], copy key, depth + 1))
+        }
+
+        pending.push((branch.children[0], divider, depth + 1))
+      }
+    }
+  }
+
+  ids
+}
+
+pub fn Tree.each_entry<E>(self, store: Store, visit: fn(take Entry) fails E | Damaged) {
+  @walk(store, (take leaf) => for entry in take leaf.entries { visit(entry) })
+}
