@@ -84,18 +84,48 @@ pub fn Tree.insert(edit self, edit store: Store, take entry: Entry) -> Entry? {
   none
 }
 
+// Removes and returns the entry whose name counts as equal to this one.
+pub fn Tree.remove(edit self, edit store: Store, name: Str) -> Entry? {
+  spot = @seek(edit store, @rules.key(name))
+  if not spot.is_found { return none }
+
+  :leaf(entries) = edit store.node_to_change(spot.leaf) else panic("a search ends at a leaf")
+  entry = entries.remove(spot.at)
+  @head.size = Size.of(@head.size - 1)
+    else fail Damaged { problem: "a tree has more entries than it should" }
+
+  @rebalance(edit store, spot.path, spot.leaf, may_join: true)
+  entry
+}
+
 // Restores the tree's shape after a change to the node at the end of `path`.
-fn Tree.rebalance(edit self, edit store: Store, path: [Turn], changed: PageId) {
+fn Tree.rebalance(
+  edit self,
+  edit store: Store,
+  path: [Turn],
+  changed: PageId,
+  may_join: Bool = false,
+) {
   var id = changed
   for turn in reverse path {
-    if not split_if_full(edit store, turn, id) { return }
+    has_changed_parent =
+      split_if_full(edit store, turn, id) or (may_join and join_if_sparse(edit store, turn, id))
+
+    if not has_changed_parent { return }
     id = turn.branch
   }
 
   if is_full(edit store, id) {
     @head.root = store.add(:branch(Branch { keys: [], children: [id] }))
     _ = split_if_full(edit store, Turn { branch: @head.root, child: 0 }, id)
+  } else if store.with_node(id, node => only_child(node)) is some(child) {
+    _ = store.remove(id)
+    @head.root = child
   }
+}
+
+fn only_child(node: Node) -> PageId? {
+  if node is :branch(branch) and branch.children is [child] { child } else { none }
 }
 
 fn is_full(edit store: Store, id: PageId) -> Bool {
@@ -111,6 +141,27 @@ fn split_if_full(edit store: Store, turn: Turn, id: PageId) -> Bool {
   :branch(parent) = edit store.node_to_change(turn.branch) else panic("a turn is at a branch")
   parent.keys.insert(turn.child, divider)
   parent.children.insert(turn.child + 1, right_id)
+  true
+}
+
+// Joins a sparse node with a neighbor, and splits them again if they're too large together. Returns
+// whether it did, which changes their parent.
+fn join_if_sparse(edit store: Store, turn: Turn, id: PageId) -> Bool {
+  room = store.room()
+  if not store.with_node(id, node => node.should_join(room)) { return false }
+
+  :branch(parent) = edit store.node_to_change(turn.branch) else panic("a turn is at a branch")
+  left = max(turn.child - 1, 0)
+  left_id = parent.children[left]
+  right_id = parent.children.remove(left + 1)
+  divider = parent.keys.remove(left)
+
+  right = store.remove(right_id)
+  if not store.node_to_change(left_id).join(divider, right) {
+    fail Damaged { problem: "a tree's leaves are at different depths" }
+  }
+
+  _ = split_if_full(edit store, Turn { ..turn, child: left }, left_id)
   true
 }
 

@@ -1,5 +1,6 @@
 import random
 import system { FakeDisk }
+import ./check
 import ./pages
 import ./samples { rules_from }
 
@@ -56,4 +57,44 @@ test "a branch that leads to itself is reported" {
   store.node_to_change(root) = :branch(Branch { keys: ["m"], children: [root, root] })
   expect tree.find(edit store, "a") fails Damaged { .. }
   expect tree.names(store) fails Damaged { .. }
+}
+
+fn Tree.expect_sound(self, store: Store) { check.check_pages(store, check.check_tree(store, self)) }
+
+test "a tree agrees with a plain map as it grows and shrinks" (seed: u64) {
+  var store = new_store(), tree = create(edit store, rules_from("x 1"))
+  var model = Map<Text, Entry>(), rng = random.new(seed)
+  names = shuffled_names(120, seed)
+  for percent_inserts in [90, 50, 10] {
+    for _ in 0..150 {
+      name = names[rng.below(names.size)]
+      if rng.below(100) < percent_inserts {
+        entry = Entry { name, value: "v".repeat(rng.below(4) * rng.below(20)) }
+        expect tree.insert(edit store, entry) == model.get(name)
+        if not model.has(name) { model[name] = entry }
+      } else {
+        expect tree.remove(edit store, name) == model.swap_remove(name)
+      }
+    }
+
+    store.commit()
+    tree.expect_sound(store)
+    expect tree.names(store) == model.keys().sorted()
+  }
+}
+
+test "removing every entry, in any order, frees every page but the root and the rules" (seed: u64) {
+  var store = new_store(), tree = create(edit store, rules_from(""))
+  names = shuffled_names(60, seed)
+  for name in names {
+    expect tree.insert(edit store, Entry { name, value: "" }) is none
+  }
+
+  for name in each(names, names.sorted(), names.sorted().reversed()) {
+    expect tree.remove(edit store, name) == Entry { name, value: "" }
+    tree.expect_sound(store)
+  }
+
+  store.commit()
+  expect store.file.free_pages().size == store.file.count() - 3
 }
