@@ -1,7 +1,7 @@
 // What each command does. They return their output, so that the index is closed before it's
 // printed, and a slow reader of that output holds up nobody else.
 import io
-import ./index { Refusal }
+import ./index { Index, Refusal }
 import ./lines
 import ./nodes { Entry }
 import ./pages { PageSize }
@@ -12,12 +12,38 @@ pub fn create(folder: Path, rules_file: Path, page_size: PageSize) -> Text {
   ""
 }
 
-pub fn add(folder: Path, entry: Entry) -> Text {
+// Makes a change that's all or nothing, and has no output.
+pub fn change<E>(folder: Path, make: fn(edit Index) fails E) -> Text {
   var opened = index.open_to_write(folder)
-  opened.add(entry)
+  make(edit opened)
   opened.commit()
   ""
 }
+
+pub data UnreadableLine { line_number: Int, problem: lines.BadEntry }
+pub data RefusedLine { line_number: Int, refusal: Refusal }
+
+pub fn load(folder: Path, file: Path?) -> Text {
+  // The input may come slowly, so it's all read before other writers are kept out.
+  var entries = List<Entry>()
+  io.reader_or_stdin(file).each_line(line => {
+    line_number = entries.size + 1
+    entries.push(lines.parse_line(line) catch problem {
+      fail UnreadableLine { line_number, problem }
+    })
+  })
+
+  _ = change(
+    folder,
+    (edit opened) => for at, entry in entries {
+      opened.add(entry) catch Refusal(refusal) { fail RefusedLine { line_number: at + 1, refusal } }
+    },
+  )
+
+  "added {count_entries(entries.size)}\n"
+}
+
+fn count_entries(count: Int) -> Text { count.with_noun("entry", "entries") }
 
 pub fn get(folder: Path, name: Str) -> Text {
   var opened = index.open_to_read(folder), output = ""
@@ -32,3 +58,9 @@ pub fn list(folder: Path) -> Text {
 }
 
 pub fn rules(folder: Path) -> Text { index.open_to_read(folder).rules().table.to_text() }
+
+pub fn check(folder: Path) -> Text {
+  opened = index.open_to_read(folder)
+  opened.check()
+  "the index is sound, and has {count_entries(opened.size())}\n"
+}

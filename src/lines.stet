@@ -23,4 +23,10 @@ pub fn parse_entry(raw_name: [u8], raw_value: [u8]) -> Entry {
   Entry { name: parse_name(raw_name), value }
 }
 
+// A line with no tab has an empty value.
+pub fn parse_line(line: [u8]) -> Entry {
+  (name, value) = line.cut('\t')
+  parse_entry(name, value else [])
+}
+
 pub fn add_line(edit text: Text, entry: Entry) { text.add("{entry.name}\t{entry.value}\n") }

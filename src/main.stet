@@ -20,9 +20,15 @@ data Options { folder: cli.File, command: Command }
 type Command =
   | create(rules: cli.File, CreateOptions)  // make an index that's sorted by a table of weights
   | add(name: Text, value: Text)            // add an entry
-  | get(name: Text)                         // print the entry whose name counts as equal to NAME
-  | list                                    // print every entry, in order
-  | rules                                   // print the table of weights that's in force
+  // add all or none of the lines NAME<tab>VALUE, from FILE or standard input
+  | load(file: cli.File?)
+  | set(name: Text, value: Text)        // change an entry's value
+  | rename(name: Text, new_name: Text)  // change an entry's name
+  | delete(name: Text)                  // delete an entry
+  | get(name: Text)                     // print the entry whose name counts as equal to NAME
+  | list                                // print every entry, in order
+  | rules                               // print the table of weights that's in force
+  | check                               // read every page, and report any damage
 
 data CreateOptions {
   page_size: PageSize = 4096,  // the size of a page, in bytes
@@ -43,16 +49,28 @@ fn entry_from(name: Str, value: Str) -> Entry {
 fn run(folder: Path, command: Command) -> Text {
   match command {
     :create(rules, options) => commands.create(folder, rules.path(), options.page_size)
-    :add(name, value) => commands.add(folder, entry_from(name, value))
+    :add(name, value) =>
+      commands.change(folder, (edit opened) => opened.add(entry_from(name, value)))
+    :load(file) => commands.load(folder, file?.path())
+    :set(name, value) =>
+      commands.change(folder, (edit opened) => opened.set(entry_from(name, value)))
+    :rename(name, new_name) => {
+      commands.change(folder, (edit opened) => opened.rename(name_from(name), name_from(new_name)))
+    }
+    :delete(name) => commands.change(folder, (edit opened) => opened.delete(name_from(name)))
     :get(name) => commands.get(folder, name_from(name))
     :list => commands.list(folder)
     :rules => commands.rules(folder)
+    :check => commands.check(folder)
   }
 }
 
 fn explain(refusal: Refusal) -> Text {
   match refusal {
     :not_found(name) => "no entry is named {json.quote(name)}"
+    :spelled_otherwise(name, stored) => {
+      "no entry is named exactly {json.quote(name)}, but there is {json.quote(stored)}"
+    }
     :taken(name, by) if name == by => "an entry is already named {json.quote(name)}"
     :taken(name, by) => "{json.quote(name)} counts as equal to {json.quote(by)}, which is taken"
   }
@@ -71,6 +89,10 @@ fn main() -> u8 {
       pages.OpenError(:exists) => report(refused, "there's already an index in {folder}")
       pages.OpenError(:no_index) => report(could_not_run, "there's no index in {folder}")
       lines.BadEntry(bad) => report(could_not_run, bad.message)
+      commands.UnreadableLine(bad) => {
+        report(could_not_run, "line {bad.line_number}: {bad.problem.message}")
+      }
+      commands.RefusedLine(bad) => report(refused, "line {bad.line_number}: {explain(bad.refusal)}")
       weights.BadLine(bad) => {
         report(could_not_run, "line {bad.line_number} of the rules: {bad.mistake.message}")
       }

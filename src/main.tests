@@ -1,6 +1,7 @@
 // These tests run the real main on a simulated machine.
 import server/scenarios {
-  CommandResult, check_all_or_nothing, read_file_bytes, run_command, start_command, write_file,
+  CommandResult, check_all_or_nothing, check_concurrent, read_file_bytes, run_command,
+  start_command, write_file,
 }
 
 // Capitals count as their small letters, and a dash sorts first.
@@ -43,6 +44,35 @@ test "a name that's taken is refused" with scenarios {
   })
 }
 
+test "a file of entries is loaded, and can be changed by exact names" with scenarios {
+  with_index(() => {
+    expect output_of("ix load", "c\t3\tthree\r\nb\nAa\t1") == "added 3 entries\n"
+    for change in ["set b 2", "rename Aa aA", "rename c d", "delete b", "add h 4", "set h 5"] {
+      expect output_of("ix {change}") == ""
+    }
+
+    for change in ["set aa 0", "delete aa", "rename aa b"] {
+      expect run_command("ix {change}")
+        == failure(1, `no entry is named exactly "aa", but there is "aA"`)
+    }
+
+    expect run_command("ix delete b") == failure(1, `no entry is named "b"`)
+    expect run_command("ix rename d AA")
+      == failure(1, `"AA" counts as equal to "aA", which is taken`)
+    expect output_of("ix list") == "aA\t1\nd\t3\tthree\nh\t5\n"
+    expect output_of("ix check") == "the index is sound, and has 3 entries\n"
+  })
+}
+
+test "one bad line stops a whole load" with scenarios {
+  with_index(() => {
+    expect run_command("ix load", input: "a\nb\nA\n")
+      == failure(1, `line 3: "A" counts as equal to "a", which is taken`)
+    expect run_command("ix load", input: "a\n\nb\n") == failure(2, "line 2: a name can't be empty")
+    expect output_of("ix list") == ""
+  })
+}
+
 test "the index keeps its own copy of the rules" with scenarios {
   with_index(() => {
     write_file("old", "z 1")
@@ -82,6 +112,30 @@ test "whatever fails, an index is created whole or not at all" with scenarios {
 
 test "whatever fails, an entry is added whole or not at all" with scenarios {
   with_index(() => check_all_or_nothing("ix add a {"long".repeat(30)}", reads: ["ix list"]))
+}
+
+test "whatever fails, a renamed entry has one name or the other" with scenarios {
+  with_index(() => {
+    _ = output_of("ix load", "a\nb\nc\nd\nh\nha\nhb\nhc\n")
+    check_all_or_nothing("ix rename a hh", reads: ["ix list", "ix check"])
+  })
+}
+
+table Concurrent | arguments: Str {
+  add            | "ix add b 1"
+  add_equal      | "ix add B 2"
+  rename         | "ix rename a b"
+  list           | "ix list"
+}
+
+test "two commands at once act as if one ran after the other" (
+  first: Concurrent,
+  second: Concurrent,
+) with scenarios {
+  with_index(() => {
+    _ = output_of("ix add a 0")
+    check_concurrent(first.arguments, second.arguments, reads: ["ix list", "ix check"])
+  })
 }
 
 test "a reader that goes away ends the tool with 141" with scenarios {
