@@ -1,14 +1,18 @@
 // What each command does. They return their output, so that the index is closed before it's
 // printed, and a slow reader of that output holds up nobody else.
 import io
+import json
+import ./collation { Rules }
 import ./index { Index, Refusal }
 import ./lines
 import ./nodes { Entry }
 import ./pages { PageSize }
-import ./weights
+import ./weights { Table }
+
+fn read_rules(file: Path) -> Table { weights.parse(io.read(file)) }
 
 pub fn create(folder: Path, rules_file: Path, page_size: PageSize) -> Text {
-  _ = index.create(folder, weights.parse(io.read(rules_file)), page_size)
+  _ = index.create(folder, read_rules(rules_file), page_size)
   ""
 }
 
@@ -63,4 +67,27 @@ pub fn check(folder: Path) -> Text {
   opened = index.open_to_read(folder)
   opened.check()
   "the index is sound, and has {count_entries(opened.size())}\n"
+}
+
+// Some names would count as equal. The output lists them.
+pub data NeedsDecision { output: Text, group_count: Int }
+
+fn list_groups(groups: [List<Text>]) -> Text {
+  groups.map(names => "equal {names.map(name => json.quote(name)).join(" ")}\n").join("")
+}
+
+pub fn preview(folder: Path, rules_file: Path) -> Text {
+  new_rules = Rules(read_rules(rules_file))
+  survey = index.open_to_read(folder).survey(new_rules)
+  moves = survey.moves()
+  var output = ""
+  for move in moves {
+    place = if move.after is some(name) { "after {json.quote(name)}" } else { "first" }
+    output.add("move {json.quote(move.name)} from {move.from} to {move.to}, {place}\n")
+  }
+
+  output.add("{moves.size.with_commas()} of {count_entries(survey.size())} would move\n")
+  groups = survey.equal_names()
+  if groups.is_empty() { return output }
+  fail NeedsDecision { output: output + list_groups(groups), group_count: groups.size }
 }

@@ -5,6 +5,7 @@ import ./collation { Rules }
 import ./nodes { Entry, Store }
 import ./pages { PageId, PageSize }
 import ./records
+import ./survey { Survey }
 import ./tree { Tree }
 import ./weights { Table }
 
@@ -87,6 +88,8 @@ pub fn Index.rename(edit self, name: Str, new_name: Str) {
   @delete(name)
   @add(Entry { name: new_name, value })
 }
+
+pub fn Index.survey(self, new_rules: Rules) -> Survey { survey.of(@store, @main, new_rules) }
 
 pub fn Index.size(self) -> Size { @main.head.size }
 

@@ -28,7 +28,9 @@ type Command =
   | get(name: Text)                     // print the entry whose name counts as equal to NAME
   | list                                // print every entry, in order
   | rules                               // print the table of weights that's in force
-  | check                               // read every page, and report any damage
+  // print what a repair would move, and the names that would count as equal
+  | preview(rules: cli.File)
+  | check  // read every page, and report any damage
 
 data CreateOptions {
   page_size: PageSize = 4096,  // the size of a page, in bytes
@@ -38,6 +40,7 @@ Options is cli.Cli { folder as "INDEX", command as "COMMAND" }
 
 const refused: u8 = 1
 const could_not_run: u8 = 2
+const needs_decision: u8 = 3
 const damaged: u8 = 4
 
 fn name_from(argument: Str) -> Text { lines.parse_name(system.raw_name_bytes(argument)) }
@@ -61,6 +64,7 @@ fn run(folder: Path, command: Command) -> Text {
     :get(name) => commands.get(folder, name_from(name))
     :list => commands.list(folder)
     :rules => commands.rules(folder)
+    :preview(rules) => commands.preview(folder, rules.path())
     :check => commands.check(folder)
   }
 }
@@ -80,6 +84,24 @@ fn report(exit_code: u8, message: Str) -> u8 {
   io.report(exit_code, "recollate: {system.unquoted_line(message)}")
 }
 
+fn print_output(output: Str) -> u8 {
+  io.with_stdout(print => print(output)) catch e {
+    return report(could_not_run, "the output is incomplete: {e}")
+  }
+
+  0
+}
+
+fn ask_for_decision(stop: commands.NeedsDecision) -> u8 {
+  exit_code = print_output(stop.output)
+  if exit_code != 0 { return exit_code }
+  groups = stop.group_count.with_noun("group", "groups")
+  report(
+    needs_decision,
+    "{groups} of names would count as equal: rename or delete all but one in each, or use other rules",
+  )
+}
+
 fn main() -> u8 {
   options = cli.read<Options>("recollate") catch e { return cli.report(e) }
   folder = json.quote(options.folder.text())
@@ -93,6 +115,7 @@ fn main() -> u8 {
         report(could_not_run, "line {bad.line_number}: {bad.problem.message}")
       }
       commands.RefusedLine(bad) => report(refused, "line {bad.line_number}: {explain(bad.refusal)}")
+      commands.NeedsDecision(stop) => ask_for_decision(stop)
       weights.BadLine(bad) => {
         report(could_not_run, "line {bad.line_number} of the rules: {bad.mistake.message}")
       }
@@ -104,9 +127,5 @@ fn main() -> u8 {
     }
   }
 
-  io.with_stdout(print => print(output)) catch e {
-    return report(could_not_run, "the output is incomplete: {e}")
-  }
-
-  0
+  print_output(output)
 }

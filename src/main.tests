@@ -145,3 +145,49 @@ test "a reader that goes away ends the tool with 141" with scenarios {
     expect process.wait_for_exit(1m) == 141
   })
 }
+
+// Capitals still count as small letters, but "ch" comes after "h", and dashes are ignored.
+const new_rules = "- 0\na 2\nA 2\nb 3\nB 3\nc 4\nd 5\nh 6\nch 7\n"
+
+// In the old order. Only "-hb", "cha" and "chb" have to move.
+const sample_entries = "-hb\t1\na\t2\nBa\t3\nca\t4\ncha\t5\nchb\t6\nd\t7\nda\t8\nha\t9\n"
+
+fn with_sample(scene: fn()) {
+  with_index(() => {
+    write_file("new", new_rules)
+    _ = output_of("ix load", sample_entries)
+    scene()
+  })
+}
+
+test "a preview shows the moves, and changes nothing" with scenarios {
+  with_sample(() => {
+    saved = read_file_bytes("ix/pages")
+    expect output_of("ix preview new") == """
+      move "-hb" from 1 to 7, after "ha"
+      move "cha" from 5 to 8, after "-hb"
+      move "chb" from 6 to 9, after "cha"
+      3 of 9 entries would move
+
+      """
+    expect output_of("ix preview old") == "0 of 9 entries would move\n"
+    write_file("b_first", "B 1\n- 2\na 3\nb 4\nc 5\nd 6\nh 7")
+    expect output_of("ix preview b_first")
+      == "move \"Ba\" from 3 to 1, first\n1 of 9 entries would move\n"
+    expect read_file_bytes("ix/pages") == saved
+  })
+}
+
+const equal_lines = "equal \"B-a\" \"Ba\" \"ba-\"\nequal \"-d\" \"d\"\n"
+
+const decision_message = "recollate: 2 groups of names would count as equal: "
+  + "rename or delete all but one in each, or use other rules\n"
+
+test "a preview lists the names that would count as equal" with scenarios {
+  with_sample(() => {
+    _ = output_of("ix load", "B-a\nba-\n-d\n")
+    outcome = run_command("ix preview new")
+    expect (outcome.exit_code, outcome.stderr) == (3, decision_message)
+    expect outcome.stdout.ends_with("\n4 of 12 entries would move\n{equal_lines}")
+  })
+}
