@@ -1,4 +1,5 @@
 // A B+ tree of entries, which keeps its own copy of the rules that it's sorted by.
+import json
 import ./collation { Key, Rules }
 import ./damage { Damaged }
 import ./nodes { Branch, Entry, Node, Store }
@@ -195,4 +196,53 @@ pub fn Tree.walk<E>(
 
 pub fn Tree.each_entry<E>(self, store: Store, visit: fn(take Entry) fails E | Damaged) {
   @walk(store, (take leaf) => for entry in take leaf.entries { visit(entry) })
+}
+
+// Finds the branch keys that wouldn't divide their children under the new rules, in a tree whose
+// entries are in order under those rules too. Returns the name of the entry that follows each.
+pub fn Tree.stale_keys(self, store: Store, new_rules: Rules) -> List<Text> {
+  var stale = List<Text>(), last_key = Key()
+  @walk(store, leaf => {
+    if leaf.divider is some(divider) {
+      first = leaf.entries.first() else fail Damaged { problem: "a leaf is empty" }
+      if not last_key < new_rules.key(divider) <= new_rules.key(first.name) {
+        stale.push(first.name)
+      }
+    }
+
+    if leaf.entries.last() is some(last) { last_key = new_rules.key(last.name) }
+  })
+
+  stale
+}
+
+// Replaces the branch key before a leaf with the leaf's first name, which divides the entries under
+// any rules that have them in order.
+pub fn Tree.repair_key(edit self, edit store: Store, first_name: Str) {
+  spot = @seek(edit store, @rules.key(first_name))
+  level = spot.path.find_last_where(turn => turn.child > 0) else fail misplaced(first_name)
+  if not spot.is_found or spot.at != 0 { fail misplaced(first_name) }
+
+  turn = spot.path[level]
+  :branch(branch) = edit store.node_to_change(turn.branch) else panic("a turn is at a branch")
+  branch.keys[turn.child - 1] = first_name
+  @rebalance(edit store, spot.path[..level], turn.branch)
+}
+
+// The failure for an entry that a walk has seen, but a search can't find there.
+pub fn misplaced(name: Str) -> Damaged { Damaged { problem: "{json.quote(name)} is out of place" } }
+
+// The entries and the branch keys have to be in order under the new rules already.
+pub fn Tree.switch_rules(edit self, edit store: Store, take new_rules: Rules) {
+  records.save(edit store.file, @head.rules, new_rules.table)
+  @rules = new_rules
+}
+
+// Frees the pages of a tree that has no entries.
+pub fn Tree.discard(self, edit store: Store) {
+  if store.remove(@head.root) is not :leaf([]) {
+    fail Damaged { problem: "a tree has more entries than it should" }
+  }
+
+  records.remove(edit store.file, @head.rules)
 }

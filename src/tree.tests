@@ -98,3 +98,45 @@ test "removing every entry, in any order, frees every page but the root and the 
   store.commit()
   expect store.file.free_pages().size == store.file.count() - 3
 }
+
+test "once its stale keys are repaired, a tree can be searched by the new rules" (seed: u64) {
+  var store = new_store(), tree = create(edit store, rules_from("x 2"))
+  names = shuffled_names(120, seed)
+  for name in names {
+    expect tree.insert(edit store, Entry { name, value: "" }) is none
+  }
+
+  // These live on only as branch keys, which the new rules will put out of order.
+  for name in names.filter(name => name.contains("7")) { _ = tree.remove(edit store, name) }
+  new_rules = rules_from("7 1\nx 2")
+  stale = tree.stale_keys(store, new_rules)
+  for name in stale {
+    tree.repair_key(edit store, name)
+    tree.expect_sound(store)
+  }
+
+  expect tree.stale_keys(store, new_rules) == []
+  tree.switch_rules(edit store, new_rules)
+  tree.expect_sound(store)
+  expect open(store, tree.head).rules.table == new_rules.table
+  for name in names {
+    expect (tree.find(edit store, name) is none) == name.contains("7")
+  }
+}
+
+test "only a key that's wrong under the new rules is stale" {
+  var store = new_store()
+  tree = create(edit store, rules_from(""))
+  children = ["a", "c", "e"].map(name => store.add(:leaf([Entry { name, value: "" }])))
+  store.node_to_change(tree.head.root) = :branch(Branch { keys: ["b", "d"], children })
+  expect tree.stale_keys(store, rules_from("a 1\nb 2\nc 3\nd 4\ne 4")) == []
+  expect tree.stale_keys(store, rules_from("a 1\nb 1\nc 3\nd 4\ne 5")) == ["c"]
+  expect tree.stale_keys(store, rules_from("a 1\nb 2\nc 3\nd 6\ne 5")) == ["e"]
+}
+
+test "a discarded tree leaves every page free" {
+  var store = new_store()
+  create(edit store, rules_from("a 1")).discard(edit store)
+  store.commit()
+  check.check_pages(store, [])
+}
