@@ -11,8 +11,7 @@ pub type Survey { names: List<Text>, keys: List<Key> } where names.size == keys.
 pub data Move { name: Text, from: Int, to: Int, after: Text? }
 
 pub fn of(store: Store, tree: Tree, new_rules: Rules) -> Survey {
-  var names = List<Text>()
-  tree.each_entry(store, (take entry) => names.push(take entry.name))
+  names = tree.names(store)
   keys = names.map(name => new_rules.key(name))
   Survey { names, keys }
 }

@@ -198,6 +198,18 @@ pub fn Tree.each_entry<E>(self, store: Store, visit: fn(take Entry) fails E | Da
   @walk(store, (take leaf) => for entry in take leaf.entries { visit(entry) })
 }
 
+pub fn Tree.entries(self, store: Store) -> List<Entry> {
+  var entries = List<Entry>()
+  @each_entry(store, (take entry) => entries.push(entry))
+  entries
+}
+
+pub fn Tree.names(self, store: Store) -> List<Text> {
+  var names = List<Text>()
+  @each_entry(store, (take entry) => names.push(take entry.name))
+  names
+}
+
 // Finds the branch keys that wouldn't divide their children under the new rules, in a tree whose
 // entries are in order under those rules too. Returns the name of the entry that follows each.
 pub fn Tree.stale_keys(self, store: Store, new_rules: Rules) -> List<Text> {

@@ -8,12 +8,6 @@ with Fs, Disk, FileInfo, FileControl = FakeDisk.new()
 
 fn new_store() -> Store { Store(pages.create("index", 64)) }
 
-fn Tree.names(self, store: Store) -> List<Text> {
-  var names = List<Text>()
-  @each_entry(store, entry => names.push(entry.name))
-  names
-}
-
 fn shuffled_names(count: Size, seed: u64) -> List<Text> {
   var names =
     List.filled_by(count, n => n.zero_pad(3) + "x".repeat(if n % 17 == 0 { n } else { 0 }))
