@@ -18,6 +18,10 @@ pub fn of(store: Store, tree: Tree, new_rules: Rules) -> Survey {
 
 pub fn Survey.size(self) -> Size { @names.size }
 
+pub fn Survey.names_to_lift(self) -> List<Text> {
+  plan.fewest_to_lift(@keys).map(at => copy @names[at])
+}
+
 pub fn Survey.moves(self) -> List<Move> {
   order = plan.new_order(@keys)
   var new_position = List.filled(order.size, 0)

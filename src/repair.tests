@@ -1,0 +1,51 @@
+import system { FakeDisk }
+import ./nodes { Entry }
+import ./samples { rules_from }
+
+with Fs, Disk, FileInfo, FileControl = FakeDisk.new()
+
+fn tree_of(edit store: Store, names: Str) -> Tree {
+  var main = tree.create(edit store, rules_from(""))
+  for name in names.words() {
+    expect main.insert(edit store, Entry { name, value: "" }) is none
+  }
+
+  main
+}
+
+test "a repair lifts, repairs keys, switches rules and reinserts" {
+  var store = Store(pages.create("index", 64)), main = tree_of(edit store, "a b c d e f g h i j")
+  var repair = begin(edit store, main, rules_from("j 1\ni 2")), states = List<Text>()
+  while repair.progress.phase is not :finished {
+    check.check_pages(store, check.check_tree(store, main) + repair.check(store, main))
+    in_tree = main.names(store).join("")
+    states.push("{repair.progress.phase} {in_tree} {repair.lifted().names(store).join("")}")
+    repair.step(edit store, edit main, 1)
+  }
+
+  expect states == [
+    "lifting abcdefghij ",
+    "lifting abcdefghj i",
+    "repairing_keys abcdefgh ij",
+    "reinserting abcdefgh ji",
+    "reinserting jabcdefgh i",
+  ]
+  expect main.names(store).join("") == "jiabcdefgh" and repair.progress.lifted == 2
+  check.check_pages(store, check.check_tree(store, main))
+}
+
+test "equal names stop a repair before it takes a page" {
+  var store = Store(pages.create("index", 64))
+  main = tree_of(edit store, "a b c")
+  page_count = store.file.count()
+  expect begin(edit store, main, rules_from("a 1\nc 1")) fails EqualNames { groups: [["a", "c"]] }
+  expect store.file.count() == page_count
+}
+
+test "an entry that's both lifted and in the tree is reported" {
+  var store = Store(pages.create("index", 64)), main = tree_of(edit store, "a b c")
+  var repair = begin(edit store, main, rules_from("c 1"))
+  repair.step(edit store, edit main, 1)
+  expect main.insert(edit store, Entry { name: "c", value: "" }) is none
+  expect repair.check(store, main) fails Damaged { problem: `"c" is out of place` }
+}
