@@ -21,7 +21,6 @@ pub fn open(store: Store, heads: Heads) -> Holding {
 }
 
 pub fn Holding.heads(self) -> Heads { Heads { by_old: @by_old.head, by_new: @by_new.head } }
-pub fn Holding.size(self) -> Size { @by_new.head.size }
 
 // No entry that's held already may count as equal to this one, under either set of rules.
 pub fn Holding.add(edit self, edit store: Store, entry: Entry) {

@@ -5,24 +5,26 @@ import ./collation { Rules }
 import ./nodes { Entry, Store }
 import ./pages { PageId, PageSize }
 import ./records
+import ./repair { Progress, Repair, StepSize }
 import ./survey { Survey }
 import ./tree { Tree }
 import ./weights { Table }
 
 // The record that leads to all the others.
-data Catalog { main: tree.Head }
+data Catalog { main: tree.Head, repair: repair.Saved? }
 
 Catalog is Bytes { is_saved = true }
 
 const catalog_page: PageId = 1
 
-pub type Index { store: Store, main: Tree }
+pub type Index { store: Store, main: Tree, repair: Repair? = none }
 
 // Why a request changed nothing.
 pub type Refusal =
   | not_found(name: Text)
   | spelled_otherwise(name: Text, stored: Text)
   | taken(name: Text, by: Text)
+  | repair_unfinished
 
 pub fn create(folder: Path, take table: Table, page_size: PageSize) -> Index {
   var store = Store(pages.create(folder, page_size))
@@ -38,11 +40,13 @@ pub fn open_to_write(folder: Path) -> Index { open(Store(pages.open_to_write(fol
 
 fn open(take store: Store) -> Index {
   catalog = records.load<Catalog>(store.file, catalog_page)
-  Index { main: tree.open(store, catalog.main), store }
+  main = tree.open(store, catalog.main)
+  Index { repair: catalog.repair.map(saved => repair.open(store, saved)), store, main }
 }
 
 pub fn Index.commit(edit self) {
-  records.save(edit @store.file, catalog_page, Catalog { main: @main.head })
+  catalog = Catalog { main: @main.head, repair: @repair?.saved() }
+  records.save(edit @store.file, catalog_page, catalog)
   @store.commit()
 }
 
@@ -50,12 +54,40 @@ pub fn Index.commit(edit self) {
 pub fn Index.rules(self) -> read Rules { @main.rules }
 
 // Returns the entry whose name counts as equal to this one.
-pub fn Index.find(edit self, name: Str) -> Entry? { @main.find(edit @store, name) }
+pub fn Index.find(edit self, name: Str) -> Entry? {
+  @main.find(edit @store, name) else (try @repair).lifted().find(edit @store, name)
+}
 
 // Visits the entries in order.
-pub fn Index.each_entry(self, visit: fn(take Entry)) { @main.each_entry(@store, visit) }
+pub fn Index.each_entry(self, visit: fn(take Entry)) {
+  var lifted = if @repair is some(under_way) {
+    under_way.lifted().entries(@store)
+  } else {
+    List<Entry>()
+  }
+
+  lifted.reverse()
+  @main.each_entry(@store, (take entry) => {
+    if not lifted.is_empty() {
+      key = @rules().key(entry.name)
+      while lifted.last() is some(next) and @rules().compare(next.name, key) is :before {
+        visit(lifted.remove(lifted.size - 1))
+      }
+    }
+
+    visit(entry)
+  })
+
+  while lifted.pop() is some(entry) { visit(entry) }
+}
+
+// A repair's plan only holds for the entries that it began with.
+fn Index.refuse_during_repair(self) {
+  if @repair is not none { fail Refusal.repair_unfinished }
+}
 
 pub fn Index.add(edit self, entry: Entry) {
+  @refuse_during_repair()
   if @main.insert(edit @store, entry) is some(holder) {
     fail Refusal.taken(entry.name, holder.name)
   }
@@ -64,6 +96,7 @@ pub fn Index.add(edit self, entry: Entry) {
 // A change names its entry exactly. Otherwise deleting one of two names that a repair has made
 // equal, and then running that command again, would delete the other too.
 fn Index.entry_named(edit self, name: Str) -> Entry {
+  @refuse_during_repair()
   entry = @find(name) else fail Refusal.not_found(name)
   if entry.name != name { fail Refusal.spelled_otherwise(name, entry.name) }
   entry
@@ -89,11 +122,37 @@ pub fn Index.rename(edit self, name: Str, new_name: Str) {
   @add(Entry { name: new_name, value })
 }
 
-pub fn Index.survey(self, new_rules: Rules) -> Survey { survey.of(@store, @main, new_rules) }
+pub fn Index.survey(self, new_rules: Rules) -> Survey {
+  @refuse_during_repair()
+  survey.of(@store, @main, new_rules)
+}
 
-pub fn Index.size(self) -> Size { @main.head.size }
+// Begins a repair, unless the index has these rules or is on its way to them. Returns whether it
+// did.
+pub fn Index.begin_repair(edit self, take table: Table) -> Bool {
+  goal = if @repair is some(under_way) { under_way.new_rules() } else { @rules() }
+  if goal.table == table { return false }
+  @refuse_during_repair()
+  @repair = repair.begin(edit @store, @main, Rules(table))
+  true
+}
+
+// Returns none unless a repair is unfinished.
+pub fn Index.progress(self) -> Progress? { @repair?.progress }
+
+pub fn Index.repair_step(edit self, size: StepSize) -> Progress {
+  edit under_way = @repair else panic("a step needs a repair")
+  under_way.step(edit @store, edit @main, size)
+  progress = under_way.progress
+  if progress.phase is :finished { @repair = none }
+  progress
+}
+
+pub fn Index.size(self) -> Size { @main.head.size + (@repair?.lifted().head.size else 0) }
 
 // Fails with Damaged unless every page is sound.
 pub fn Index.check(self) {
-  check.check_pages(@store, [catalog_page] + check.check_tree(@store, @main))
+  var in_use = [catalog_page] + check.check_tree(@store, @main)
+  if @repair is some(under_way) { in_use += under_way.check(@store, @main) }
+  check.check_pages(@store, in_use)
 }

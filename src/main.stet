@@ -75,6 +75,7 @@ fn explain(refusal: Refusal) -> Text {
     :spelled_otherwise(name, stored) => {
       "no entry is named exactly {json.quote(name)}, but there is {json.quote(stored)}"
     }
+    :repair_unfinished => "a repair is unfinished: run `repair` with no rules to finish it"
     :taken(name, by) if name == by => "an entry is already named {json.quote(name)}"
     :taken(name, by) => "{json.quote(name)} counts as equal to {json.quote(by)}, which is taken"
   }
