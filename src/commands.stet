@@ -7,6 +7,7 @@ import ./index { Index, Refusal }
 import ./lines
 import ./nodes { Entry }
 import ./pages { PageSize }
+import ./repair { EqualNames, Progress, StepSize }
 import ./weights { Table }
 
 fn read_rules(file: Path) -> Table { weights.parse(io.read(file)) }
@@ -90,4 +91,44 @@ pub fn preview(folder: Path, rules_file: Path) -> Text {
   groups = survey.equal_names()
   if groups.is_empty() { return output }
   fail NeedsDecision { output: output + list_groups(groups), group_count: groups.size }
+}
+
+// With no rules, this goes on with an unfinished repair. Readers get their turn between steps.
+pub fn run_repair(folder: Path, rules_file: Path?, step_size: StepSize, max_steps: Size?) -> Text {
+  table = rules_file.map(file => read_rules(file))
+  var opened = index.open_to_write(folder)
+  if table is some(new_table) {
+    has_begun = opened.begin_repair(new_table) catch EqualNames(stop) {
+      fail NeedsDecision { output: list_groups(stop.groups), group_count: stop.groups.size }
+    }
+
+    if has_begun { opened.commit() }
+  }
+
+  var progress = opened.progress() else return "there's nothing to repair\n", steps = 0
+  while progress.phase is not :finished and max_steps != steps {
+    progress = opened.repair_step(step_size)
+    opened.commit()
+    steps += 1
+  }
+
+  describe(progress)
+}
+
+fn describe(progress: Progress) -> Text {
+  state = match progress.phase {
+    :lifting => "the repair is lifting entries out, and the old rules are in force"
+    :repairing_keys => "the repair is replacing branch keys, and the old rules are in force"
+    :reinserting => "the repair is reinserting entries, and the new rules are in force"
+    :finished => "the repair is finished"
+  }
+
+  keys = progress.repaired_keys.with_noun("branch key", "branch keys")
+  "{state}: {count_entries(progress.lifted)} lifted out, {keys} replaced\n"
+}
+
+pub fn status(folder: Path) -> Text {
+  opened = index.open_to_read(folder)
+  state = opened.progress().map(progress => describe(progress)) else "no repair is under way\n"
+  "{count_entries(opened.size())}\n{state}"
 }

@@ -12,6 +12,7 @@ import ./journal
 import ./lines
 import ./nodes { Entry }
 import ./pages { PageSize }
+import ./repair { StepSize }
 import ./weights
 
 // Keeps an index of unique names in the folder INDEX, and repairs it when its sorting rules change.
@@ -30,10 +31,17 @@ type Command =
   | rules                               // print the table of weights that's in force
   // print what a repair would move, and the names that would count as equal
   | preview(rules: cli.File)
+  | repair(rules: cli.File?, RepairOptions)  // change the rules, or with none, finish a repair
+  | status  // print the number of entries, and how far a repair has come
   | check  // read every page, and report any damage
 
 data CreateOptions {
   page_size: PageSize = 4096,  // the size of a page, in bytes
+}
+
+data RepairOptions {
+  step_size: StepSize = 1000,  // how many entries or keys each journaled step handles
+  steps: Size?,                // pause after this many steps
 }
 
 Options is cli.Cli { folder as "INDEX", command as "COMMAND" }
@@ -65,6 +73,10 @@ fn run(folder: Path, command: Command) -> Text {
     :list => commands.list(folder)
     :rules => commands.rules(folder)
     :preview(rules) => commands.preview(folder, rules.path())
+    :repair(rules, options) => {
+      commands.run_repair(folder, rules?.path(), options.step_size, options.steps)
+    }
+    :status => commands.status(folder)
     :check => commands.check(folder)
   }
 }

@@ -149,8 +149,8 @@ test "a reader that goes away ends the tool with 141" with scenarios {
 // Capitals still count as small letters, but "ch" comes after "h", and dashes are ignored.
 const new_rules = "- 0\na 2\nA 2\nb 3\nB 3\nc 4\nd 5\nh 6\nch 7\n"
 
-// In the old order. Only "-hb", "cha" and "chb" have to move.
-const sample_entries = "-hb\t1\na\t2\nBa\t3\nca\t4\ncha\t5\nchb\t6\nd\t7\nda\t8\nha\t9\n"
+// Only "-hb", "cha" and "chb" have to move. Adding them in this order makes "chb" a branch key.
+const sample_entries = "ca\t4\ncha\t5\nchb\t6\nd\t7\nda\t8\nha\t9\nBa\t3\na\t2\n-hb\t1\n"
 
 fn with_sample(scene: fn()) {
   with_index(() => {
@@ -189,5 +189,75 @@ test "a preview lists the names that would count as equal" with scenarios {
     outcome = run_command("ix preview new")
     expect (outcome.exit_code, outcome.stderr) == (3, decision_message)
     expect outcome.stdout.ends_with("\n4 of 12 entries would move\n{equal_lines}")
+  })
+}
+
+const repaired_entries = "a\t2\nBa\t3\nca\t4\nd\t7\nda\t8\nha\t9\n-hb\t1\ncha\t5\nchb\t6\n"
+
+fn expect_every_entry_found() {
+  for line in sample_entries.lines() {
+    expect output_of("ix get -- {line.cut('\t').0}") == "{line}\n"
+  }
+
+  expect output_of("ix check") == "the index is sound, and has 9 entries\n"
+}
+
+fn expect_repaired() {
+  expect output_of("ix list") == repaired_entries and output_of("ix rules") == new_rules
+  expect output_of("ix status") == "9 entries\nno repair is under way\n"
+  expect_every_entry_found()
+}
+
+const finished = "the repair is finished: 3 entries lifted out, 1 branch key replaced\n"
+
+test "a repair puts the entries in the new order, once" with scenarios {
+  with_sample(() => {
+    expect output_of("ix repair new") == finished
+    expect_repaired()
+    expect output_of("ix repair {each("new", "")}") == "there's nothing to repair\n"
+  })
+}
+
+test "a repair can be paused in each phase, and holds off changes until it's finished"
+    with scenarios {
+  with_sample(() => {
+    for (arguments, state, counts) in [
+      ("new --steps 0", "lifting entries out, and the old", "0 entries lifted out, 0 branch keys"),
+      ("--steps 2", "lifting entries out, and the old", "2 entries lifted out, 0 branch keys"),
+      (
+        "new --steps 1",
+        "replacing branch keys, and the old",
+        "3 entries lifted out, 0 branch keys",
+      ),
+      ("--steps 2", "reinserting entries, and the new", "3 entries lifted out, 1 branch key"),
+    ] {
+      progress = "the repair is {state} rules are in force: {counts} replaced\n"
+      expect output_of("ix repair {arguments} --step-size 1") == progress
+      expect output_of("ix status") == "9 entries\n{progress}"
+      expect_every_entry_found()
+      for command in ["add b 0", "repair old", "preview new"] {
+        expect run_command("ix {command}")
+          == failure(1, "a repair is unfinished: run `repair` with no rules to finish it")
+      }
+    }
+
+    expect output_of("ix repair") == finished
+    expect_repaired()
+  })
+}
+
+test "equal names stop a repair until they've been decided" with scenarios {
+  with_sample(() => {
+    _ = output_of("ix load", "B-a\tx\nba-\ty\n-d\tz\n")
+    saved = read_file_bytes("ix/pages")
+    expect run_command("ix repair new")
+      == CommandResult { exit_code: 3, stdout: equal_lines, stderr: decision_message }
+    expect read_file_bytes("ix/pages") == saved
+
+    for decision in ["delete B-a", "rename ba- bb"] { _ = output_of("ix {decision}") }
+    expect run_command("ix repair new").stdout == "equal \"-d\" \"d\"\n"
+    _ = output_of("ix delete -- -d")
+    _ = output_of("ix repair new")
+    expect output_of("ix list") == repaired_entries.replace("\nca", "\nbb\ty\nca")
   })
 }
