@@ -1,6 +1,7 @@
 // These tests run the real main on a simulated machine.
+import tasks
 import server/scenarios {
-  CommandResult, check_all_or_nothing, check_concurrent, read_file_bytes, run_command,
+  CommandResult, check_all_or_nothing, check_concurrent, power_loss, read_file_bytes, run_command,
   start_command, write_file,
 }
 
@@ -259,5 +260,53 @@ test "equal names stop a repair until they've been decided" with scenarios {
     _ = output_of("ix delete -- -d")
     _ = output_of("ix repair new")
     expect output_of("ix list") == repaired_entries.replace("\nca", "\nbb\ty\nca")
+  })
+}
+
+test "whatever fails in a repair, every entry is found, and running it again lifts no more"
+    with scenarios {
+  with_sample(() => {
+    _ = simulate(() => run_command("ix repair new --step-size 2"))
+    expect_every_entry_found()
+
+    // If the first run had committed its last step, there's nothing left to do.
+    was_finished =
+      output_of("ix list") == repaired_entries and output_of("ix status").contains("no repair")
+
+    expect output_of("ix repair new")
+      == if was_finished { "there's nothing to repair\n" } else { finished }
+    power_loss()
+    expect_repaired()
+  })
+}
+
+test "whatever fails, each step of a repair is made whole or not at all" with scenarios {
+  steps_before = each(0..3)
+  with_sample(() => {
+    _ = output_of("ix repair new --steps {steps_before}")
+    check_all_or_nothing("ix repair --steps 1", reads: ["ix status", "ix list", "ix check"])
+  })
+}
+
+test "readers find every entry while a repair runs, and a writer waits for it" with scenarios {
+  with_sample(() => {
+    _ = simulate(only: [], () => tasks.map_index(4, task => match task {
+      0 => { expect output_of("ix repair new --step-size 1") == finished }
+      1 => expect_every_entry_found()
+      2 => for _ in 0..4 {
+        expect output_of("ix list").lines().sorted() == sample_entries.lines().sorted()
+      }
+      else => { expect output_of("ix set chb 6") == "" }
+    }))
+
+    expect_repaired()
+  })
+}
+
+test "a name that's added beside a repair can't slip past its search for equal names"
+    with scenarios {
+  with_sample(() => {
+    (first, second) = each(("ix repair new", "ix add b-a 0"), ("ix add b-a 0", "ix repair new"))
+    check_concurrent(first, second, reads: ["ix list", "ix status", "ix check"])
   })
 }
