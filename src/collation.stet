@@ -14,11 +14,18 @@ const unlisted_mark: u8 = 0xff  // This is above the first byte of any number.
 // `parts` has what the letter adds to a key at each level.
 type Letter { spelling: Text, parts: List<Key> }
 
+// For each level, a shortcut has the one byte that a byte of a name adds to its key, or one of
+// these.
+type Shortcut = [u8; 256]
+const adds_nothing: u8 = 0
+const look_up_letter: u8 = 0xff
+
 // The letters are grouped by their first character, with the longest first in each group.
 pub type Rules {
   pub readonly table: Table,
   by_ascii: List<List<Letter>>,
   by_char: Map<Char, List<Letter>>,
+  shortcuts: List<Shortcut>,
 }
 
 pub fn Rules.new(take table: Table) -> Rules {
@@ -38,7 +45,23 @@ pub fn Rules.new(take table: Table) -> Rules {
     }
   }
 
-  Rules { table, by_ascii, by_char }
+  shortcuts = List.filled_by(table.levels, level => shortcut_for(by_ascii, level))
+  Rules { table, by_ascii, by_char, shortcuts }
+}
+
+fn shortcut_for(by_ascii: [List<Letter>], level: Int) -> Shortcut {
+  var shortcut = [look_up_letter; 256]
+  for byte, group in by_ascii {
+    if group is [only] and only.spelling.size == 1 {
+      match only.parts[level][..] {
+        [] => shortcut[byte] = adds_nothing
+        [number] => shortcut[byte] = number
+        else => {}
+      }
+    }
+  }
+
+  shortcut
 }
 
 fn key_part(weights: [Weight], level: Int) -> Key {
@@ -63,11 +86,10 @@ fn char_at(text: Str, at: Int) -> Char {
 }
 
 // Returns the longest letter of the table that `name` has at this offset.
-inline fn Rules.letter_at(self, name: Str, at: Int) -> read Letter? {
+fn Rules.letter_at(self, name: Str, at: Int) -> read Letter? {
   from self
 
   first = name[at]
-  if first < 128 and @by_ascii[first] is [only] and only.spelling.size == 1 { return only }
   group = if first < 128 { @by_ascii[first] } else { try @by_char.get(char_at(name, at)) }
   group.first_where(letter => name.bytes[at..].starts_with(letter.spelling))
 }
@@ -75,10 +97,14 @@ inline fn Rules.letter_at(self, name: Str, at: Int) -> read Letter? {
 // Passes on the name's key a byte at a time, until `accept` returns false. Returns whether all of
 // it was accepted.
 inline fn Rules.each_key_byte(self, name: Str, accept: fn(u8) -> Bool) -> Bool {
-  for level in 0..@table.levels {
+  for level, shortcut in @shortcuts {
     var at = 0
     while at < name.size {
-      if @letter_at(name, at) is some(letter) {
+      quick = shortcut[name[at]]
+      if quick != look_up_letter {
+        if quick != adds_nothing and not accept(quick) { return false }
+        at += 1
+      } else if @letter_at(name, at) is some(letter) {
         if not letter.parts[level].all(byte => accept(byte)) { return false }
         at += letter.spelling.size
       } else {
