@@ -1,0 +1,128 @@
+#!/usr/bin/env python3
+"""Repairs large indexes with the built program, and compares them with Python's own sorting."""
+import bisect
+import os
+import random
+import signal
+import string
+import subprocess
+import time
+
+PROGRAM = os.environ["PROGRAM"]
+ALPHABET = string.ascii_lowercase
+rng = random.Random(1)
+SHUFFLED = "".join(rng.sample(ALPHABET, len(ALPHABET)))
+
+
+def run(*arguments, input=None):
+    done = subprocess.run([PROGRAM, *arguments], input=input, capture_output=True, text=True)
+    assert done.returncode == 0, (arguments, done.returncode, done.stderr)
+    return done.stdout
+
+
+def write_rules(path, letters):
+    with open(path, "w") as file:
+        file.writelines(f"{letter} {at + 1}\n" for at, letter in enumerate(letters))
+
+
+def as_lines(names):
+    return "".join(f"{name}\t{name.upper()}\n" for name in names)
+
+
+def load(index, names, page_size=4096):
+    run(index, "create", "plain", "--page-size", str(page_size))
+    run(index, "load", input=as_lines(names))
+
+
+def random_names(count):
+    names = {}
+    while len(names) < count:
+        names["".join(rng.choices(ALPHABET, k=rng.randint(3, 12)))] = None
+    return list(names)
+
+
+def fewest_moves(names, new_key):
+    tops = []
+    for key in map(new_key, sorted(names)):
+        at = bisect.bisect_left(tops, key)
+        tops[at : at + 1] = [key]
+    return len(names) - len(tops)
+
+
+def expect_repaired(index, names, new_key):
+    assert run(index, "list") == as_lines(sorted(names, key=new_key))
+    assert run(index, "check") == f"the index is sound, and has {len(names):,} entries\n"
+
+
+def ch_last(name):
+    return name.replace("ch", "~")
+
+
+def shuffled(name):
+    return name.translate(str.maketrans(SHUFFLED, ALPHABET))
+
+
+def a_million_entries():
+    names = random_names(1_000_000)
+    fewest = fewest_moves(names, ch_last)
+    load("million", names)
+    assert run("million", "preview", "ch").endswith(f"\n{fewest:,} of 1,000,000 entries would move\n")
+    assert f"finished: {fewest:,} entries lifted out" in run("million", "repair", "ch")
+    expect_repaired("million", names, ch_last)
+
+
+def names_larger_than_a_page():
+    names = [name * rng.choice([1, 500, 20_000]) for name in random_names(200)]
+    load("long", names)
+    run("long", "repair", "ch", "--step-size", "7")
+    expect_repaired("long", names, ch_last)
+
+
+def more_pages_than_the_cache_keeps():
+    names = [name + "x" * 9_000 for name in random_names(1_500)]
+    load("wide", names, page_size=65_536)
+    run("wide", "repair", "shuffled", "--step-size", "200")
+    expect_repaired("wide", names, shuffled)
+
+
+def kills_and_readers():
+    names = random_names(30_000)
+    fewest = fewest_moves(names, shuffled)
+    load("killed", names)
+
+    # Steps of one entry are slow enough for the readers and the kill to meet a running repair.
+    # Between kills, larger steps take the repair on through its phases.
+    run("killed", "repair", "shuffled", "--steps", "0")
+    phases = set()
+    while True:
+        command = [PROGRAM, "killed", "repair", "--step-size", "1", "--steps", "5000"]
+        repair = subprocess.Popen(command, stdout=subprocess.DEVNULL)
+        try:
+            for name in rng.sample(names, 8):
+                assert run("killed", "get", name) == as_lines([name])
+            time.sleep(rng.random() / 50)
+        finally:
+            repair.kill()
+        assert repair.wait() in (-signal.SIGKILL, 0)
+
+        run("killed", "check")
+        assert sorted(run("killed", "list").splitlines(True)) == sorted(as_lines(names).splitlines(True))
+        status = run("killed", "status")
+        if "no repair" in status:
+            break
+        phases.add(status.split()[5])
+        if "reinserting" in status:
+            assert f": {fewest:,} entries lifted out" in status
+        run("killed", "repair", "--steps", "2")
+
+    assert {"lifting", "reinserting"} <= phases, phases
+    expect_repaired("killed", names, shuffled)
+
+
+write_rules("plain", ALPHABET)
+write_rules("ch", [*ALPHABET, "ch"])
+write_rules("shuffled", SHUFFLED)
+a_million_entries()
+names_larger_than_a_page()
+more_pages_than_the_cache_keeps()
+kills_and_readers()
