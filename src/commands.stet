@@ -78,6 +78,8 @@ fn list_groups(groups: [List<Text>]) -> Text {
 }
 
 pub fn preview(folder: Path, rules_file: Path) -> Text {
+  claim never uses files except [files.read, io.lock, io.File.lock]
+
   new_rules = Rules(read_rules(rules_file))
   survey = index.open_to_read(folder).survey(new_rules)
   moves = survey.moves()

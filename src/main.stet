@@ -15,6 +15,17 @@ import ./pages { PageSize }
 import ./repair { StepSize }
 import ./weights
 
+// The journal's commit is the only code that writes to a file, or replaces or removes one.
+claim never uses files except [
+  files.read,
+  journal.commit,
+  io.make_folders,
+  io.open_to_write,
+  io.lock,
+  io.File.lock,
+  io.File.unlock,
+]
+
 // Keeps an index of unique names in the folder INDEX, and repairs it when its sorting rules change.
 data Options { folder: cli.File, command: Command }
 

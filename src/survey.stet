@@ -19,6 +19,8 @@ pub fn of(store: Store, tree: Tree, new_rules: Rules) -> Survey {
 pub fn Survey.size(self) -> Size { @names.size }
 
 pub fn Survey.names_to_lift(self) -> List<Text> {
+  claim result == plan.fewest_to_lift(@keys).map(at => @names[at])
+
   plan.fewest_to_lift(@keys).map(at => copy @names[at])
 }
 
