@@ -19,3 +19,22 @@
 5. When a repair ends, the index has the same entries, in the order of the new rules.
 6. A preview changes nothing, and shows the moves that the repair then makes.
 7. A damaged file is reported, and never gives me a wrong answer.
+
+## Other rules that a user would notice
+- A name is UTF-8, isn't empty, and has no tab or line break. A value is UTF-8 with no line break.
+  Neither has a limit on its size, and `get` and `list` print them without escapes.
+- Names aren't normalized. If `å` may be spelled as `a` and a combining ring, list both spellings.
+- `load` reads a line with no tab as a name with an empty value. It drops a byte-order mark at the
+  start of its input, and refuses a blank line.
+- During a repair, `get`, `list` and `rules` go by the old rules until reinserting starts, and then
+  by the new ones. An entry's own spelling always finds it.
+- An unfinished repair can't be canceled, given other rules or previewed. Finish it, and then repair
+  back. For that, save what `rules` prints before you begin.
+- A repair to the rules that are already in force does nothing, and succeeds.
+- While names are equal, a preview counts them as in order with each other. The moves may differ
+  once they've been renamed or deleted.
+- If a command fails but says that "the change is safe in the journal", the change is made. Readers
+  see it, and the next command that writes finishes it. After any other failure of the disk, the
+  change is made whole or not at all, so look before you repeat it.
+- A repair needs room for two copies of the lifted entries. Freed pages are used again, but the file
+  never shrinks.
