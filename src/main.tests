@@ -122,6 +122,16 @@ test "whatever fails, a renamed entry has one name or the other" with scenarios 
   })
 }
 
+test "a change that's said to be safe in the journal survives a power cut" with scenarios {
+  with_index(() => {
+    outcome = simulate(() => run_command("ix add a 1"))
+    power_loss()
+    if outcome.exit_code == 0 or outcome.stderr.contains("safe in the journal") {
+      expect output_of("ix list") == "a\t1\n"
+    }
+  })
+}
+
 table Concurrent | arguments: Str {
   add            | "ix add b 1"
   add_equal      | "ix add B 2"
