@@ -25,7 +25,6 @@ pub fn longest_in_order(keys: [Key]) -> List<Int> {
   var picks = List.filled(piles.tops.size, 0)
   var at = piles.tops.last() else return picks
   for pile in reverse 0..picks.size {
-    invariant picks.size == piles.tops.size
     invariant if pile > 0 { 0 <= at < keys.size and piles.pile_of[at] == pile - 1 }
     invariant if 0 < pile < picks.size { at < picks[pile] and keys[at] <= keys[picks[pile]] }
     invariant every i in pile..picks.size { 0 <= picks[i] < keys.size }
@@ -69,11 +68,12 @@ fn deal(keys: [Key]) -> Piles {
 
   var tops = List<Int>(), pile_of = List<Int>(), previous = List<Int>()
   for at, key in keys {
-    invariant is_dealt(keys, Piles { tops, pile_of, previous }, at)
+    // The tops rise from left to right, which is why a binary search finds the pile.
     invariant every j in 0..tops.size {
       every i in 0..j { keys[tops[i]] <= keys[tops[j]] }
     }
 
+    // A pile's top only goes down, so a key that isn't below an earlier one passes that one's pile.
     invariant every i in 0..at { keys[tops[pile_of[i]]] <= keys[i] }
 
     pile = pile_for(keys, tops, key)

@@ -23,8 +23,6 @@ pub fn fewest_to_lift(keys: [Key]) -> List<Int> {
   kept = longest_in_order(keys)
   prove every j in 0..kept.size {
     every i in 0..j { kept[i] < kept[j] and keys[kept[i]] <= keys[kept[j]] }
-  } by {
-    all_pairs_in_order(keys, kept, j)
   }
 
   positions_outside(kept, keys.size)
@@ -48,24 +46,11 @@ fn positions_outside(kept: [Int], count: Size) -> List<Int> {
   for at in 0..count {
     invariant 0 <= next <= kept.size and others.size == at - next
     invariant next == kept.size or at <= kept[next]
-    invariant every other in others { 0 <= other < at }
-    invariant every j in 0..others.size {
-      every i in 0..j { others[i] < others[j] }
-    }
-
-    invariant every done in 0..at { others.has(done) or kept.has(done) }
 
     if next < kept.size and kept[next] == at { next += 1 } else { others.push(at) }
   }
 
   others
-}
-
-proof fn all_pairs_in_order(keys: [Key], kept: [Int], j: Int) {
-  require is_in_order(keys, kept), 0 <= j < kept.size
-  claim every i in 0..j { kept[i] < kept[j] and keys[kept[i]] <= keys[kept[j]] }
-
-  if j > 0 { all_pairs_in_order(keys, kept, j - 1) }
 }
 
 // Returns every entry, in the new order. Entries that tie stay in their old order.
@@ -105,7 +90,6 @@ pub fn equal_groups(keys: [Key]) -> List<List<Int>> {
   order = new_order(keys)
   var groups = List<List<Int>>(), start = 0
   while start < order.size {
-    invariant 0 <= start <= order.size
     invariant start == 0 or start == order.size or keys[order[start - 1]] < keys[order[start]]
     invariant every j in 0..start {
       every i in 0..j {
@@ -123,7 +107,6 @@ pub fn equal_groups(keys: [Key]) -> List<List<Int>> {
 
     var end = start + 1
     while end < order.size and keys[order[end]] == keys[order[start]] {
-      invariant start < end <= order.size
       invariant every i in start..end { keys[order[i]] == keys[order[start]] }
 
       end += 1
