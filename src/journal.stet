@@ -21,6 +21,8 @@ pub fn unfinished(journal: Path) -> Change? {
   decode(saved) else fail Damaged { problem: "the journal fails its checksum" }
 }
 
+pub fn save(journal: Path, change: Change) { io.save(journal, encode(change)) }
+
 // An unfinished change goes through all of this again, as its journal may never have been synced.
 pub fn commit(journal: Path, file: io.File, change: Change) {
   // The file isn't touched until the journal is safe, and the journal stays until the file is.
@@ -30,7 +32,7 @@ pub fn commit(journal: Path, file: io.File, change: Change) {
   claim before io.File.write_at { io.File.sync never called }
   claim if succeeds { io.File.sync returned _ }
 
-  io.save(journal, encode(change))
+  save(journal, change)
   {
     // New blocks whose sync once failed can stay unwritable until they've been cut off.
     file.resize(change.old_size)

@@ -15,9 +15,12 @@ import ./pages { PageSize }
 import ./repair { StepSize }
 import ./weights
 
-// The journal's commit is the only code that writes to a file, or replaces or removes one.
+// Only a commit writes to a file, or replaces or removes one.
+claim never uses journal.save except [journal.commit, pages.Pages.commit]
+
 claim never uses files except [
   files.read,
+  journal.save,
   journal.commit,
   io.make_folders,
   io.open_to_write,

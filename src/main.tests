@@ -107,6 +107,29 @@ test "a damaged index is reported" with scenarios {
   })
 }
 
+test "an index that's cut to no bytes is damaged, and isn't created again" with scenarios {
+  with_index(() => {
+    write_file("ix/pages", "")
+    for command in ["check", "list", "add a 1", "repair", "create old"] {
+      expect run_command("ix {command}")
+        == failure(4, "the index is damaged: the file ends in its header")
+    }
+
+    expect read_file_bytes("ix/pages") is some([])
+  })
+}
+
+test "two commands can create and change an index at once" with scenarios {
+  (first, second) = each(
+    ("create old", "create old"),
+    ("create old", "add a 1"),
+    ("create old", "check"),
+    ("check", "create old"),
+  )
+
+  with_index(() => check_concurrent("other {first}", "other {second}", reads: ["other check"]))
+}
+
 test "whatever fails, an index is created whole or not at all" with scenarios {
   with_index(() => check_all_or_nothing("other create old", reads: ["other rules"]))
 }

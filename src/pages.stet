@@ -25,7 +25,7 @@ data Header { page_size: PageSize, page_count: Size, first_free: PageId }
 // commit that's only in the journal. A writer's `_writer_lock` is held until this is dropped.
 pub type Pages {
   folder: Path,
-  file: io.File,
+  file: io.File?,  // The first commit makes it.
   _writer_lock: io.File?,
   header: Header,
   saved_size: Size,
@@ -35,45 +35,66 @@ pub type Pages {
 // Nothing is there for others to open until the first commit.
 pub fn create(folder: Path, page_size: PageSize) -> Pages {
   io.make_folders(folder)
-  file = io.open_to_write("{folder}/pages")
-  lock = become_writer(folder, file)
-  if file.size() > 0 { fail OpenError.exists }
+  lock = become_writer(folder)
+  if io.exists("{folder}/pages") {
+    _ = recover(folder, io.open_to_write("{folder}/pages", create: false))
+    fail OpenError.exists
+  }
+
+  refuse_lone_journal(folder)
   header = Header { page_size, page_count: 1, first_free: no_page }
-  Pages { folder, file, _writer_lock: lock, header, saved_size: 0 }
+  Pages { folder, file: none, _writer_lock: lock, header, saved_size: 0 }
 }
 
 pub fn open_to_write(folder: Path) -> Pages {
   file = io.open_to_write("{folder}/pages", create: false) catch io.Error { reason: :missing, .. } {
+    refuse_lone_journal(folder)
     fail OpenError.no_index
   }
 
-  lock = become_writer(folder, file)
-  header = read_header(file, Map())
+  lock = become_writer(folder)
+  header = recover(folder, file)
   Pages { folder, saved_size: file.size(), file, _writer_lock: lock, header }
 }
 
 // The pages stay as they are until the result is dropped. This writes nothing, even after a crash.
 pub fn open_to_read(folder: Path) -> Pages {
   file = io.open("{folder}/pages") catch io.Error { reason: :missing, .. } {
+    refuse_lone_journal(folder)
     fail OpenError.no_index
   }
 
   lock_in_turn(folder, file, shared: true)
-  staged = journal.unfinished("{folder}/journal")?.writes else Map()
-  header = read_header(file, staged)
+  unfinished = journal.unfinished("{folder}/journal")
+  header = if unfinished is some(change) { header_in_journal(change) } else { read_header(file) }
+  staged = unfinished?.writes else Map()
   Pages { folder, saved_size: file.size(), file, _writer_lock: none, header, staged }
 }
 
-// Waits for any other writer, and finishes a commit that the last one left.
-fn become_writer(folder: Path, file: io.File) -> io.File {
+// Only the first commit's journal comes before the file. The file is looked for last, since other
+// commands may have made it, and begun a later commit, since the caller found it missing.
+fn refuse_lone_journal(folder: Path) {
+  change = journal.unfinished("{folder}/journal") else return
+  if change.old_size > 0 and not io.exists("{folder}/pages") {
+    fail Damaged { problem: "there's a journal, but its pages are missing" }
+  }
+}
+
+// Waits for any other writer.
+fn become_writer(folder: Path) -> io.File {
   lock = io.open_to_write("{folder}/writer.lock", durable: false)
   lock.lock()
+  lock
+}
+
+// Finishes a commit that the last writer left.
+fn recover(folder: Path, file: io.File) -> Header {
   if journal.unfinished("{folder}/journal") is some(change) {
     // The journaled change is an earlier command's, so don't let a failure suggest otherwise.
     commit_change(folder, file, change) catch journal.OnlyJournaled(failed) { fail failed.cause }
   }
 
-  lock
+  read_header(file)
 }
 
 // Locks aren't granted in order, so whoever waits for the file holds the folder's lock meanwhile.
@@ -89,13 +110,23 @@ fn commit_change(folder: Path, file: io.File, change: journal.Change) {
   file.unlock() catch cause { fail journal.OnlyJournaled { cause } }
 }
 
+// The journal comes first, so an empty file without one is always damage, and never a crash's
+// doing.
+fn create_file(folder: Path, first_change: journal.Change) -> io.File {
+  claim before io.open_to_write { journal.save returned _ }
+
+  journal.save("{folder}/journal", first_change)
+  io.open_to_write("{folder}/pages")
+}
+
 // After a failure, the pages have to be opened again.
 pub fn Pages.commit(edit self) {
   require @_writer_lock is not none
 
   @stage(0, encode_header(@header))
-  writes = replace(edit @staged, Map())
-  commit_change(@folder, @file, journal.Change { old_size: @saved_size, writes })
+  change = journal.Change { old_size: @saved_size, writes: replace(edit @staged, Map()) }
+  if @file is none { @file = create_file(@folder, change) }
+  commit_change(@folder, @file else panic("the file was just made"), change)
   @saved_size = @header.page_count * @header.page_size
 }
 
@@ -110,7 +141,11 @@ pub fn Pages.read(self, id: PageId) -> List<u8> {
     fail Damaged { problem: "there's a link to page {id}, which isn't there" }
   }
 
-  read_page(@file, @staged, @header.page_size, id)
+  if @staged.get(id * @header.page_size) is some(page) {
+    return verified(page, @header.page_size, id)
+  }
+
+  read_page(@file else panic("a new file's pages are all staged"), @header.page_size, id)
 }
 
 // The rest of the page is filled with zeros.
@@ -183,22 +218,22 @@ fn checksum(id: PageId, contents: [u8]) -> u32 {
   crc.crc32c(crc.crc32c(0, u64(id).le_bytes()), contents)
 }
 
-fn read_page(file: io.File, staged: Map<Size, List<u8>>, size: PageSize, id: PageId) -> List<u8> {
-  var page = read_bytes(file, staged, id * size, size)
+fn read_page(file: io.File, size: PageSize, id: PageId) -> List<u8> {
+  page = file.read_exact(id * size, size)
     else fail Damaged { problem: "the file ends before page {id}" }
 
+  verified(page, size, id)
+}
+
+// Returns the page without its checksum.
+fn verified(take page: List<u8>, size: PageSize, id: PageId) -> List<u8> {
   end = size - checksum_size
-  if page.load_le32(end) != checksum(id, page[..end]) {
+  if page.size != size or page.load_le32(end) != checksum(id, page[..end]) {
     fail Damaged { problem: "page {id} fails its checksum" }
   }
 
   page.truncate(end)
   page
-}
-
-fn read_bytes(file: io.File, staged: Map<Size, List<u8>>, offset: Size, size: Size) -> List<u8>? {
-  if staged.get(offset) is some(page) { return copy try page.slice(0, size) }
-  file.read_exact(offset, size)
 }
 
 fn encode_header(header: Header) -> List<u8> {
@@ -217,14 +252,27 @@ fn decode_header(page: [u8]) -> Header? {
   Header { page_size, page_count, first_free: try PageId.of(try page.le64(20)) }
 }
 
-fn read_header(file: io.File, staged: Map<Size, List<u8>>) -> Header {
-  if staged.is_empty() and file.size() == 0 { fail OpenError.no_index }
-  start = read_bytes(file, staged, 0, header_size)
+fn header_in_file(file: io.File) -> Header {
+  start = file.read_exact(0, header_size)
     else fail Damaged { problem: "the file ends in its header" }
 
   header = decode_header(start) else fail Damaged { problem: "the header isn't an index's" }
-  _ = read_page(file, staged, header.page_size, 0)
-  if staged.is_empty() and file.size() != header.page_count * header.page_size {
+  _ = read_page(file, header.page_size, 0)
+  header
+}
+
+// Every commit writes the header.
+fn header_in_journal(change: journal.Change) -> Header {
+  page = change.writes.get(0) else fail Damaged { problem: "the journal has no header" }
+  header = decode_header(page) else fail Damaged { problem: "the header isn't an index's" }
+  _ = verified(page, header.page_size, 0)
+  header
+}
+
+// The file mustn't have an unfinished commit.
+fn read_header(file: io.File) -> Header {
+  header = header_in_file(file)
+  if file.size() != header.page_count * header.page_size {
     fail Damaged { problem: "the file isn't the size that its header gives" }
   }
 

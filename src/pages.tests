@@ -83,10 +83,46 @@ test "a reader gets in while a writer commits again and again" {
 test "any changed byte, and any cut, is reported" {
   create_with(["one"])
   var saved = io.read("index/pages")
-  at = each(1..128)
+  at = each(0..128)
   if each(true, false) { saved.truncate(at) } else { saved[at] ^= 0x40 }
   io.save("index/pages", saved)
   expect text_of(1) fails Damaged { .. }
+}
+
+test "after a power cut in its first commit, an index is whole, or can be created" {
+  Disk.power_loss_after = each(0..24)
+  create_with(["one"]) catch _ {}
+  Disk.restart(each(0..10))
+
+  create_with(["one"]) catch OpenError(:exists) {}
+  expect text_of(1) == "one" and not io.exists("index/journal")
+}
+
+// Commits a change that gets no further than the journal.
+fn leave_journal(id: PageId, text: Str) {
+  saved = io.read("index/pages")
+  var pages = open_to_write("index")
+  pages.write(id, copy text.bytes)
+  Disk.syncs_before_failure = 2  // These save the journal.
+  expect pages.commit() fails journal.OnlyJournaled { .. }
+  Disk.syncs_before_failure = none
+  io.save("index/pages", saved)
+}
+
+// Every way to open the index has to report this, and leave its files as they are.
+fn expect_refused(problem: Str) {
+  files = copy Fs.files
+  expect open_to_read("index") fails Damaged { problem }
+  expect open_to_write("index") fails Damaged { problem }
+  expect create("index", 64) fails Damaged { problem }
+  expect Fs.files == files
+}
+
+test "a journal whose pages are missing is reported" {
+  create_with(["one"])
+  leave_journal(1, "two")
+  io.remove("index/pages")
+  expect_refused("there's a journal, but its pages are missing")
 }
 
 test "a good page in the wrong place is reported" {
