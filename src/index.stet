@@ -150,9 +150,10 @@ pub fn Index.repair_step(edit self, size: StepSize) -> Progress {
 
 pub fn Index.size(self) -> Size { @main.head.size + (@repair?.lifted().head.size else 0) }
 
-// Fails with Damaged unless every page is sound.
+// Fails with Damaged unless every page is sound. Any changes have to be committed first.
 pub fn Index.check(self) {
   var in_use = [catalog_page] + check.check_tree(@store, @main)
   if @repair is some(under_way) { in_use += under_way.check(@store, @main) }
   check.check_pages(@store, in_use)
+  @store.file.check_fingerprint()
 }

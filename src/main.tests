@@ -98,12 +98,27 @@ test "bad requests are explained" with scenarios {
   })
 }
 
+fn saved_pages() -> List<u8> {
+  read_file_bytes("ix/pages") else panic("the index was created")
+}
+
 test "a damaged index is reported" with scenarios {
   with_index(() => {
-    var saved = read_file_bytes("ix/pages") else panic("the index was created")
+    var saved = saved_pages()
     saved[70] ^= 1
     write_file("ix/pages", saved)
     expect run_command("ix list") == failure(4, "the index is damaged: page 1 fails its checksum")
+  })
+}
+
+test "a check notices an old value that has come back" with scenarios {
+  with_index(() => {
+    _ = output_of("ix add a 1")
+    older = saved_pages()
+    _ = output_of("ix set a 2")
+    write_file("ix/pages", concat([saved_pages()[..64], older[64..]]))
+    expect run_command("ix check")
+      == failure(4, "the index is damaged: the pages aren't all from the same commit")
   })
 }
 

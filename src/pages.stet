@@ -4,6 +4,7 @@
 // writer at a time has it open. Readers are only kept out while that writer commits.
 import crc
 import io
+import splitmix
 import ./damage { Damaged }
 import ./journal
 
@@ -16,10 +17,19 @@ pub const no_page: PageId = 0
 pub type OpenError = no_index | exists
 
 const magic = "recoll01"
-const header_size = 28
+const header_size = 36
 const checksum_size = 4
 
-data Header { page_size: PageSize, page_count: Size, first_free: PageId }
+// Stands for all the pages after the header, by adding up a share from each. It's none in a header
+// from before there were fingerprints, and the next commit gives that file one.
+type Fingerprint = u64
+
+data Header {
+  page_size: PageSize,
+  page_count: Size,
+  first_free: PageId,
+  fingerprint: Fingerprint? = none,
+}
 
 // `staged` has whole pages by their offsets: for a writer its next commit, and for a reader a
 // commit that's only in the journal. A writer's `_writer_lock` is held until this is dropped.
@@ -123,11 +133,55 @@ fn create_file(folder: Path, first_change: journal.Change) -> io.File {
 pub fn Pages.commit(edit self) {
   require @_writer_lock is not none
 
+  @header.fingerprint = @next_fingerprint()
   @stage(0, encode_header(@header))
   change = journal.Change { old_size: @saved_size, writes: replace(edit @staged, Map()) }
   if @file is none { @file = create_file(@folder, change) }
   commit_change(@folder, @file else panic("the file was just made"), change)
   @saved_size = @header.page_count * @header.page_size
+}
+
+// The fingerprint that the file will have once the staged pages are in it.
+fn Pages.next_fingerprint(self) -> Fingerprint {
+  var sum = @header.fingerprint else return @whole_fingerprint()
+  for offset, page in @staged {
+    if offset < @saved_size { sum = sum -% @saved_share(offset) }
+    sum = sum +% share_of(page)
+  }
+
+  sum
+}
+
+fn Pages.whole_fingerprint(self) -> Fingerprint {
+  var sum: Fingerprint = 0
+  for id in 1..@count() {
+    offset = id * @header.page_size
+    sum = sum +% (@staged.get(offset).map(page => share_of(page)) else @saved_share(offset))
+  }
+
+  sum
+}
+
+fn Pages.saved_share(self, offset: Size) -> Fingerprint {
+  page_end = @saved_file().read_exact(offset + @capacity(), checksum_size)
+    else fail Damaged { problem: "the file ends before page {offset / @header.page_size}" }
+
+  share_of(page_end)
+}
+
+// A checksum is scrambled first, or like changes to two pages could cancel out.
+fn share_of(page_end: [u8]) -> Fingerprint {
+  splitmix.mix(page_end.load_le32(page_end.size - checksum_size))
+}
+
+fn Pages.saved_file(self) -> read io.File { @file else panic("a new file's pages are all staged") }
+
+// Catches a page that was swapped for another version of itself, which its checksum can't. There
+// mustn't be changes that are yet to be committed.
+pub fn Pages.check_fingerprint(self) {
+  if @header.fingerprint is some(expected) and @whole_fingerprint() != expected {
+    fail Damaged { problem: "the pages aren't all from the same commit" }
+  }
 }
 
 pub fn Pages.page_size(self) -> PageSize { @header.page_size }
@@ -145,7 +199,7 @@ pub fn Pages.read(self, id: PageId) -> List<u8> {
     return verified(page, @header.page_size, id)
   }
 
-  read_page(@file else panic("a new file's pages are all staged"), @header.page_size, id)
+  read_page(@saved_file(), @header.page_size, id)
 }
 
 // The rest of the page is filled with zeros.
@@ -241,6 +295,7 @@ fn encode_header(header: Header) -> List<u8> {
   page.put_le32(u32(header.page_size))
   page.put_le64(u64(header.page_count))
   page.put_le64(u64(header.first_free))
+  page.put_le64(header.fingerprint else 0)
   page
 }
 
@@ -249,7 +304,12 @@ fn decode_header(page: [u8]) -> Header? {
   page_size = try PageSize.of(try page.le32(8))
   page_count = try Size.of(try page.le64(12))
   if page_count == 0 or Size.of(i128(page_count) * page_size) is none { return none }
-  Header { page_size, page_count, first_free: try PageId.of(try page.le64(20)) }
+  first_free = try PageId.of(try page.le64(20))
+  Header { page_size, page_count, first_free, fingerprint: unless_zero(try page.le64(28)) }
+}
+
+fn unless_zero(saved: u64) -> Fingerprint? {
+  if saved == 0 { none } else { saved }
 }
 
 fn header_in_file(file: io.File) -> Header {

@@ -138,3 +138,42 @@ test "a list of pages that never ends is reported" {
   pages.write(1, page_linked_to(1))
   expect pages.chain(1) fails Damaged { .. }
 }
+
+test "a page that was swapped for its older version is reported, even after other commits" {
+  create_with(["old", "old"])
+  older = io.read("index/pages")
+  change_both_pages()
+  io.save("index/pages", concat([io.read("index/pages")[..128], older[128..]]))
+  expect open_to_read("index").check_fingerprint() fails Damaged { .. }
+  change_page(1, "newer")
+  expect open_to_read("index").check_fingerprint() fails Damaged { .. }
+}
+
+fn change_page(id: PageId, text: Str) {
+  var pages = open_to_write("index")
+  pages.write(id, copy text.bytes)
+  pages.commit()
+}
+
+// A header of 64 bytes, as it was written before there were fingerprints.
+fn early_header(page: [u8]) -> List<u8> {
+  var early = copy page[..28]
+  early.grow_to(60, 0)
+  early.put_le32(checksum(0, early))
+  early
+}
+
+fn remove_fingerprint() {
+  saved = io.read("index/pages")
+  io.save("index/pages", early_header(saved) + saved[64..])
+}
+
+test "a file from before there were fingerprints is sound, and a commit gives it one" {
+  create_with(["one", "two"])
+  remove_fingerprint()
+  expect open_to_read("index").check_fingerprint() succeeds
+  change_page(1, "new")
+  reader = open_to_read("index")
+  expect reader.header.fingerprint == reader.whole_fingerprint()
+  expect text_of(1) == "new" and text_of(2) == "two"
+}
