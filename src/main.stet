@@ -16,6 +16,7 @@ import ./repair { StepSize }
 import ./weights
 
 // Only a commit writes to a file, or replaces or removes one.
+claim never uses journal.commit except [pages.recover, pages.Pages.commit]
 claim never uses journal.save except [journal.commit, pages.Pages.commit]
 
 claim never uses files except [

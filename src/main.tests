@@ -1,8 +1,8 @@
 // These tests run the real main on a simulated machine.
 import tasks
 import server/scenarios {
-  CommandResult, check_all_or_nothing, check_concurrent, power_loss, read_file_bytes, run_command,
-  start_command, write_file,
+  CommandResult, check_all_or_nothing, check_concurrent, main_host, power_loss, read_file_bytes,
+  run_command, start_command, write_file,
 }
 
 // Capitals count as their small letters, and a dash sorts first.
@@ -324,6 +324,28 @@ test "whatever fails in a repair, every entry is found, and running it again lif
     expect output_of("ix repair new")
       == if was_finished { "there's nothing to repair\n" } else { finished }
     power_loss()
+    expect_repaired()
+  })
+}
+
+test "a repair's journal isn't written over a copy of the pages that was put back" with scenarios {
+  with_sample(() => {
+    backup = saved_pages()
+    _ = output_of("ix repair new --steps {each(0..3)}")
+    main_host().edit_disk((edit disk) => disk.syncs_before_failure = 2)  // These save the journal.
+    expect run_command("ix repair").stderr.contains("safe in the journal")
+    main_host().edit_disk((edit disk) => disk.syncs_before_failure = none)
+    left_behind = read_file_bytes("ix/journal")
+
+    write_file("ix/pages", backup)
+    for command in ["repair", "repair new", "add b 0", "create old", "list", "get a", "check"] {
+      expect run_command("ix {command}")
+        == failure(4, "the index is damaged: the journal was written for other pages than these")
+    }
+
+    expect saved_pages() == backup and read_file_bytes("ix/journal") == left_behind
+    main_host().edit_disk((edit disk) => _ = disk.files.swap_remove("ix/journal"))
+    expect output_of("ix repair new") == finished
     expect_repaired()
   })
 }

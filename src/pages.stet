@@ -17,7 +17,7 @@ pub const no_page: PageId = 0
 pub type OpenError = no_index | exists
 
 const magic = "recoll01"
-const header_size = 36
+const header_size = 44
 const checksum_size = 4
 
 // Stands for all the pages after the header, by adding up a share from each. It's none in a header
@@ -29,6 +29,7 @@ data Header {
   page_count: Size,
   first_free: PageId,
   fingerprint: Fingerprint? = none,
+  previous: Fingerprint? = none,  // The one from before the commit that wrote this header.
 }
 
 // `staged` has whole pages by their offsets: for a writer its next commit, and for a reader a
@@ -75,7 +76,7 @@ pub fn open_to_read(folder: Path) -> Pages {
   }
 
   lock_in_turn(folder, file, shared: true)
-  unfinished = journal.unfinished("{folder}/journal")
+  unfinished = unfinished_commit(folder, file)
   header = if unfinished is some(change) { header_in_journal(change) } else { read_header(file) }
   staged = unfinished?.writes else Map()
   Pages { folder, saved_size: file.size(), file, _writer_lock: none, header, staged }
@@ -99,12 +100,44 @@ fn become_writer(folder: Path) -> io.File {
 
 // Finishes a commit that the last writer left.
 fn recover(folder: Path, file: io.File) -> Header {
-  if journal.unfinished("{folder}/journal") is some(change) {
+  // A journal is only written to a file that it has been found to belong to.
+  claim before journal.commit(_, _, written) {
+    last is_written_for(tested, _) returned true and identical(tested, written)
+  }
+
+  if unfinished_commit(folder, file) is some(change) {
     // The journaled change is an earlier command's, so don't let a failure suggest otherwise.
     commit_change(folder, file, change) catch journal.OnlyJournaled(failed) { fail failed.cause }
   }
 
   read_header(file)
+}
+
+fn unfinished_commit(folder: Path, file: io.File) -> journal.Change? {
+  change = try journal.unfinished("{folder}/journal")
+  if not is_written_for(change, file) {
+    fail Damaged { problem: "the journal was written for other pages than these" }
+  }
+
+  change
+}
+
+// True if the file is as it was just before this commit, or has some or all of the commit in it.
+fn is_written_for(change: journal.Change, file: io.File) -> Bool {
+  goal = header_in_journal(change)
+  if not change.old_size <= file.size() <= goal.page_count * goal.page_size { return false }
+
+  found: Header? = header_in_file(file) catch Damaged(_) { none }
+  if found is some(header) {
+    if header.fingerprint != goal.previous and header.fingerprint != goal.fingerprint {
+      return false
+    }
+
+    if header.fingerprint is not none { return true }
+  }
+
+  // The header was torn by the crash, or has no fingerprint, so the other pages have to tell.
+  goal.fingerprint is none or goal.fingerprint == whole_fingerprint(file, change.writes, goal)
 }
 
 // Locks aren't granted in order, so whoever waits for the file holds the folder's lock meanwhile.
@@ -133,6 +166,7 @@ fn create_file(folder: Path, first_change: journal.Change) -> io.File {
 pub fn Pages.commit(edit self) {
   require @_writer_lock is not none
 
+  @header.previous = @header.fingerprint
   @header.fingerprint = @next_fingerprint()
   @stage(0, encode_header(@header))
   change = journal.Change { old_size: @saved_size, writes: replace(edit @staged, Map()) }
@@ -143,28 +177,33 @@ pub fn Pages.commit(edit self) {
 
 // The fingerprint that the file will have once the staged pages are in it.
 fn Pages.next_fingerprint(self) -> Fingerprint {
-  var sum = @header.fingerprint else return @whole_fingerprint()
+  var sum = @header.fingerprint else return whole_fingerprint(@file, @staged, @header)
   for offset, page in @staged {
-    if offset < @saved_size { sum = sum -% @saved_share(offset) }
+    if offset < @saved_size { sum = sum -% saved_share(@file, @header.page_size, offset) }
     sum = sum +% share_of(page)
   }
 
   sum
 }
 
-fn Pages.whole_fingerprint(self) -> Fingerprint {
+fn whole_fingerprint(
+  file: read io.File?,
+  staged: Map<Size, List<u8>>,
+  header: Header,
+) -> Fingerprint {
   var sum: Fingerprint = 0
-  for id in 1..@count() {
-    offset = id * @header.page_size
-    sum = sum +% (@staged.get(offset).map(page => share_of(page)) else @saved_share(offset))
+  for id in 1..header.page_count {
+    offset = id * header.page_size
+    staged_share = staged.get(offset).map(page => share_of(page))
+    sum = sum +% (staged_share else saved_share(file, header.page_size, offset))
   }
 
   sum
 }
 
-fn Pages.saved_share(self, offset: Size) -> Fingerprint {
-  page_end = @saved_file().read_exact(offset + @capacity(), checksum_size)
-    else fail Damaged { problem: "the file ends before page {offset / @header.page_size}" }
+fn saved_share(file: read io.File?, size: PageSize, offset: Size) -> Fingerprint {
+  page_end = saved_file(file).read_exact(offset + size - checksum_size, checksum_size)
+    else fail Damaged { problem: "the file ends before page {offset / size}" }
 
   share_of(page_end)
 }
@@ -174,12 +213,15 @@ fn share_of(page_end: [u8]) -> Fingerprint {
   splitmix.mix(page_end.load_le32(page_end.size - checksum_size))
 }
 
-fn Pages.saved_file(self) -> read io.File { @file else panic("a new file's pages are all staged") }
+fn saved_file(file: read io.File?) -> read io.File {
+  file else panic("a new file's pages are all staged")
+}
 
 // Catches a page that was swapped for another version of itself, which its checksum can't. There
 // mustn't be changes that are yet to be committed.
 pub fn Pages.check_fingerprint(self) {
-  if @header.fingerprint is some(expected) and @whole_fingerprint() != expected {
+  if @header.fingerprint is some(expected)
+      and whole_fingerprint(@file, @staged, @header) != expected {
     fail Damaged { problem: "the pages aren't all from the same commit" }
   }
 }
@@ -199,7 +241,7 @@ pub fn Pages.read(self, id: PageId) -> List<u8> {
     return verified(page, @header.page_size, id)
   }
 
-  read_page(@saved_file(), @header.page_size, id)
+  read_page(saved_file(@file), @header.page_size, id)
 }
 
 // The rest of the page is filled with zeros.
@@ -296,6 +338,7 @@ fn encode_header(header: Header) -> List<u8> {
   page.put_le64(u64(header.page_count))
   page.put_le64(u64(header.first_free))
   page.put_le64(header.fingerprint else 0)
+  page.put_le64(header.previous else 0)
   page
 }
 
@@ -305,7 +348,14 @@ fn decode_header(page: [u8]) -> Header? {
   page_count = try Size.of(try page.le64(12))
   if page_count == 0 or Size.of(i128(page_count) * page_size) is none { return none }
   first_free = try PageId.of(try page.le64(20))
-  Header { page_size, page_count, first_free, fingerprint: unless_zero(try page.le64(28)) }
+  fingerprint = unless_zero(try page.le64(28))
+  Header {
+    page_size,
+    page_count,
+    first_free,
+    fingerprint,
+    previous: unless_zero(try page.le64(36)),
+  }
 }
 
 fn unless_zero(saved: u64) -> Fingerprint? {

@@ -50,6 +50,8 @@ fn change_both_pages() {
 
 test "after a power cut, a reader sees what the next writer recovers" {
   create_with(["old", "old"])
+  if each(false, true) { remove_fingerprint() }
+  Disk.garbles_torn_writes = each(false, true)
   Disk.power_loss_after = each(0..14)
   change_both_pages() catch _ {}
   Disk.restart(each(0..10))
@@ -174,6 +176,64 @@ test "a file from before there were fingerprints is sound, and a commit gives it
   expect open_to_read("index").check_fingerprint() succeeds
   change_page(1, "new")
   reader = open_to_read("index")
-  expect reader.header.fingerprint == reader.whole_fingerprint()
+  expect reader.header.fingerprint == whole_fingerprint(reader.file, Map(), reader.header)
   expect text_of(1) == "new" and text_of(2) == "two"
+}
+
+const other_pages = "the journal was written for other pages than these"
+
+fn tear_header() {
+  var saved = io.read("index/pages")
+  saved[30] ^= 1
+  io.save("index/pages", saved)
+}
+
+test "a journal isn't used with an older copy of its pages" {
+  create_with(["one", "two"])
+  older = io.read("index/pages")
+  change_page(1, "new")
+  leave_journal(2, "new")
+  io.save("index/pages", older)
+  if each(false, true) { remove_fingerprint() }
+  if each(false, true) { tear_header() }
+  expect_refused(other_pages)
+}
+
+test "a journal can't undo a later commit" {
+  create_with(["one"])
+  leave_journal(1, "two")
+  stale = io.read("index/journal")
+  change_page(1, "three")
+  io.save("index/journal", stale)
+  expect_refused(other_pages)
+}
+
+test "a journal isn't used with pages that were cut or extended" {
+  create_with(["one"])
+  leave_journal(1, "two")
+  io.open_to_write("index/pages").resize(each(0, 64, 127, 129))
+  expect_refused(other_pages)
+}
+
+test "a journal is used with its own pages, whatever became of their header" {
+  create_with(["one", "two"])
+  if each(false, true) { remove_fingerprint() }
+  leave_journal(2, "new")
+  if each(false, true) { tear_header() }
+  expect text_of(1) == "one" and text_of(2) == "new"
+  expect open_to_write("index").check_fingerprint() succeeds
+  expect text_of(2) == "new" and not io.exists("index/journal")
+}
+
+test "a journal from before there were fingerprints is only used with pages that have none" {
+  create_with(["one"])
+  leave_journal(1, "two")
+  var change = journal.unfinished("index/journal") else panic("a journal was left")
+  change.writes[0] = early_header(change.writes.get(0) else panic("a commit has a header"))
+  journal.save("index/journal", change)
+  expect_refused(other_pages)
+
+  remove_fingerprint()
+  _ = open_to_write("index")
+  expect text_of(1) == "two"
 }
