@@ -97,6 +97,9 @@ pub fn preview(folder: Path, rules_file: Path) -> Text {
 
 // With no rules, this goes on with an unfinished repair. Readers get their turn between steps.
 pub fn run_repair(folder: Path, rules_file: Path?, step_size: StepSize, max_steps: Size?) -> Text {
+  // Nothing of a step that failed is committed.
+  claim before index.Index.commit { repair.Repair.step never failed }
+
   table = rules_file.map(file => read_rules(file))
   var opened = index.open_to_write(folder)
   if table is some(new_table) {

@@ -141,6 +141,8 @@ pub fn Index.begin_repair(edit self, take table: Table) -> Bool {
 pub fn Index.progress(self) -> Progress? { @repair?.progress }
 
 pub fn Index.repair_step(edit self, size: StepSize) -> Progress {
+  claim never uses files except [files.read]  // It's the caller that commits.
+
   edit under_way = @repair else panic("a step needs a repair")
   under_way.step(edit @store, edit @main, size)
   progress = under_way.progress

@@ -14,6 +14,7 @@ import ./nodes { Entry }
 import ./pages { PageSize }
 import ./repair { StepSize }
 import ./weights
+import ./tree
 
 // Only a commit writes to a file, or replaces or removes one.
 claim never uses journal.commit except [pages.recover, pages.Pages.commit]
@@ -29,6 +30,10 @@ claim never uses files except [
   io.File.lock,
   io.File.unlock,
 ]
+
+// The rules are only switched by a step of the `repair` command.
+claim never uses tree.Tree.switch_rules except [repair.Repair.step]
+claim never uses repair.Repair.step except [commands.run_repair]
 
 // Keeps an index of unique names in the folder INDEX, and repairs it when its sorting rules change.
 data Options { folder: cli.File, command: Command }

@@ -63,6 +63,15 @@ pub fn Repair.lifted(self) -> read Tree {
 pub fn Repair.step(edit self, edit store: Store, edit main: Tree, size: StepSize) {
   require @progress.phase is not :finished
 
+  // A step that switches the rules only succeeds if the tree that it leaves has passed a check.
+  claim if succeeds {
+    after tree.Tree.switch_rules returned _ {
+      last check.check_tree(checked_store, checked) returned _
+        and identical(checked, main)
+        and identical(checked_store, store)
+    }
+  }
+
   var to_do = @to_do.take() else last_first(@work_left(store, main))
   for _ in 0..size {
     name = to_do.pop() else break

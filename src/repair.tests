@@ -49,3 +49,25 @@ test "an entry that's both lifted and in the tree is reported" {
   expect main.insert(edit store, Entry { name: "c", value: "" }) is none
   expect repair.check(store, main) fails Damaged { problem: `"c" is out of place` }
 }
+
+test "a tree isn't switched to new rules while an entry is out of order under them" {
+  var store = Store(pages.create("index", 64)), main = tree_of(edit store, "a b c")
+  var repair = begin(edit store, main, rules_from("c 1"))
+  repair.to_do = []  // This plan forgets to lift "c".
+  repair.step(edit store, edit main, 1)
+  expect repair.step(edit store, edit main, 1) fails Damaged {
+    problem: "a tree's entries are out of order",
+  }
+}
+
+test "a tree isn't switched to new rules while a branch key is wrong under them" {
+  var store = Store(pages.create("index", 64)), main = tree_of(edit store, "a b c d e f g h")
+  _ = main.remove(edit store, "d")  // It stays as a branch key.
+  var repair = begin(edit store, main, rules_from("d 1"))
+  repair.step(edit store, edit main, 1)
+  expect repair.work_left(store, main) == ["e"]
+  repair.to_do = []
+  expect repair.step(edit store, edit main, 1) fails Damaged {
+    problem: "a branch key doesn't divide its children",
+  }
+}
