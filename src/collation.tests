@@ -1,4 +1,4 @@
-import ./samples { SampleName, SampleRow, model_key, rules_from, spell, table_of }
+import ./samples { SampleName, SampleTable, model_key, random_names, rules_from, spell, table_of }
 
 fn sorted(table: Str, names: Str) -> Text {
   rules = rules_from(table)
@@ -27,13 +27,18 @@ fn order_of<T: Ordered>(left: T, right: T) -> Order {
   if left < right { :before } else if left == right { :equal } else { :after }
 }
 
-test "keys and comparisons agree with the model" (rows: List<SampleRow>, names: List<SampleName>) {
-  table = table_of(rows)
+test "keys and comparisons agree with the model" (
+  sample: SampleTable,
+  names: List<SampleName>,
+  seed: u64,
+) {
+  table = table_of(sample)
   rules = Rules(table)
-  texts = names.first_items(12).map(name => spell(name))
-  for left in texts {
-    for right in texts {
-      expected = order_of(model_key(table, left), model_key(table, right))
+  texts = names.first_items(12).map(name => spell(name)) + random_names(8, [table], seed)
+  model_keys = texts.map(text => model_key(table, text))
+  for i, left in texts {
+    for j, right in texts {
+      expected = order_of(model_keys[i], model_keys[j])
       expect order_of(rules.key(left), rules.key(right)) == expected
       expect rules.compare(left, rules.key(right)) == expected
     }

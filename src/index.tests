@@ -1,7 +1,6 @@
 // Runs whole repairs on generated rules and names, beside a model of what the spec promises.
-import random
 import system { FakeDisk }
-import ./samples { ModelKey, SampleRow, Symbol, model_key, spell, table_of }
+import ./samples { ModelKey, SampleTable, model_key, random_names, table_of }
 
 with Fs, Disk, FileInfo, FileControl = FakeDisk.new()
 
@@ -29,11 +28,6 @@ fn fewest_moves(keys: [ModelKey]) -> Int {
   keys.size - (longest_ending_at.max() else 0)
 }
 
-fn random_names(count: Size, seed: u64) -> List<Text> {
-  var rng = random.new(seed)
-  List.filled_by(count, _ => spell(List.filled_by(1 + rng.below(5), _ => Symbol.all[rng.below(6)])))
-}
-
 // Returns the entries in their old order.
 fn create_with(names: [Text], table: Table) -> List<Entry> {
   entries = names.map(name => Entry { name, value: "{name.size}{name}" })
@@ -57,15 +51,38 @@ fn expect_seen(entries: [Entry], table: Table, spellings: [Text]) {
   }
 }
 
-data Story { old_rows: List<SampleRow>, new_rows: List<SampleRow>, seed: u64 }
+data Story { before: SampleTable, after: SampleTable, seed: u64 }
 
 test "a repair moves just the previewed entries, and they can all be found at every step" (
   story: Story,
   is_interrupted: Bool,
 ) {
-  old_table = table_of(story.old_rows)
-  new_table = table_of(story.new_rows)
-  spellings = random_names(40, story.seed)
+  old_table = table_of(story.before)
+  new_table = table_of(story.after)
+  expect_repair(
+    old_table,
+    new_table,
+    random_names(40, [old_table, new_table], story.seed),
+    is_interrupted,
+  )
+}
+
+test "a repair can add levels, or take them away" {
+  tables = [
+    "a 1\nA 1\nb 2\n- 0",
+    "a 1.2\nA 1.1\nb 2.1\n- 0.0",
+    "a 1.1.1\nA 1.1.2\nb 2.1.1\n- 0.0.3",
+  ]
+  spellings: List<Text> = ["a", "A", "ab", "Ab", "a-b", "-ab", "ba", "bA", "aA", "Aa", "b-", "-"]
+  expect_repair(
+    weights.parse(tables[each(0..3)]),
+    weights.parse(tables[each(0..3)]),
+    spellings,
+    each(false, true),
+  )
+}
+
+fn expect_repair(old_table: Table, new_table: Table, spellings: [Text], is_interrupted: Bool) {
   entries = create_with(distinct_names(distinct_names(spellings, old_table), new_table), old_table)
   fewest = fewest_moves(entries.map(entry => model_key(new_table, entry.name)))
 
@@ -87,7 +104,7 @@ test "a repair moves just the previewed entries, and they can all be found at ev
       spellings,
     )
     if before.phase is :repairing_keys {
-      lifted = (try index.repair).lifted().names(index.store)
+      lifted = (index.repair else panic("a repair is under way")).lifted().names(index.store)
       expect lifted == moves.map(move => copy move.name)
     }
 
@@ -105,9 +122,10 @@ test "a repair moves just the previewed entries, and they can all be found at ev
 }
 
 test "a repair stops just when names become equal, and reports them all" (story: Story) {
-  old_table = table_of(story.old_rows)
-  new_table = table_of(story.new_rows)
-  entries = create_with(distinct_names(random_names(12, story.seed), old_table), old_table)
+  old_table = table_of(story.before)
+  new_table = table_of(story.after)
+  spellings = random_names(12, [old_table, new_table], story.seed)
+  entries = create_with(distinct_names(spellings, old_table), old_table)
   names = in_order(entries, new_table).map(entry => copy entry.name)
   expected =
     names.group_by(name => model_key(new_table, name)).values().filter(group => group.size > 1)

@@ -1,4 +1,5 @@
 // Generated rules and names for the tests, and a slow model of how names sort.
+import random
 import ./collation
 import ./weights { Table }
 
@@ -10,6 +11,8 @@ pub table Symbol | text: Str {
   dash           | "-"
   a_ring         | "å"
   snowman        | "☃"
+  clef           | "𝄞"
+  zero_byte      | "\u{0}"
 }
 
 // The numbers are on each side of the sizes that a key gives them.
@@ -26,20 +29,55 @@ pub table SampleNumber | value: Int {
 }
 
 pub type SampleName = List<Symbol> where 1 <= it.size <= 4
-pub type SampleWeight = (SampleNumber, SampleNumber)
-pub data SampleRow { first: Symbol, next: Symbol?, weight: SampleWeight, extra: SampleWeight? }
+
+const max_levels = 4
+
+pub type SampleLevels = Int where 1 <= it <= max_levels
+pub type SampleWeight = [SampleNumber; max_levels]
+pub type SampleWeights = List<SampleWeight> where 1 <= it.size <= 4
+
+// The optional parts keep letters of one character, and of one weight, common.
+pub data SampleRow { first: Symbol, rest: SampleName?, weight: SampleWeight, extra: SampleWeights? }
+pub data SampleTable { levels: SampleLevels, rows: List<SampleRow> }
 
 pub fn spell(name: [Symbol]) -> Text { name.map(symbol => symbol.text).join("") }
 
-pub fn table_of(rows: [SampleRow]) -> Table {
+pub fn table_of(sample: SampleTable) -> Table {
   var letters = Map<Text, List<weights.Weight>>()
-  for row in rows {
-    var all: List<weights.Weight> = [[row.weight.0.value, row.weight.1.value]]
-    if row.extra is some(extra) { all.push([extra.0.value, extra.1.value]) }
-    letters["{row.first.text}{row.next?.text else ""}"] = all
+  for row in sample.rows {
+    var all: List<SampleWeight> = [row.weight]
+    if row.extra is some(extra) { all.extend(extra) }
+    letter = "{row.first.text}{row.rest.map(rest => spell(rest)) else ""}"
+    letters[letter] =
+      all.map(weight => weight[..sample.levels].map(number => weights.Number(number.value)))
   }
 
-  Table { levels: 2, letters }
+  Table { levels: sample.levels, letters }
+}
+
+// Half of the pieces are the tables' own letters, or all but their last character, since a long
+// letter would seldom come up by chance.
+pub fn random_names(count: Size, tables: [Table], seed: u64) -> List<Text> {
+  var letters = List<Text>(), rng = random.new(seed)
+  for letter in tables.flat_map(table => table.letters.keys()) {
+    var start = copy letter
+    _ = start.pop()
+    letters.push(letter)
+    if not start.is_empty() { letters.push(start) }
+  }
+
+  List.filled_by(count, _ => {
+    var name = ""
+    for _ in 0..=rng.below(5) {
+      if rng.below(2) == 0 and rng.choice(letters) is some(letter) {
+        name.add(letter)
+      } else {
+        name.add(Symbol.all[rng.below(Symbol.all.size)].text)
+      }
+    }
+
+    name
+  })
 }
 
 pub fn rules_from(text: Str) -> collation.Rules { collation.Rules(weights.parse(text)) }

@@ -1,3 +1,5 @@
+import ./samples { SampleTable, table_of }
+
 test "a table has letters, contractions, expansions, escapes and comments" {
   table = parse("\u{feff}# Czech\n\na 1.1\r\nch\t9.1  # one letter\nß 20.2 20.2\nx\\u\{20}y 0.0")
   expect table.levels == 2
@@ -36,4 +38,10 @@ test "a printed table reads back the same" (rows: List<(Char, Text, Number, Numb
 
   table = Table { levels: 2, letters }
   expect parse(table.to_text()) == table
+}
+
+test "a printed table keeps its levels, and its letters' several weights" (sample: SampleTable) {
+  table = table_of(sample)
+  levels = if table.letters.is_empty() { 1 } else { table.levels }
+  expect parse(table.to_text()) == Table { ..table, levels }
 }
