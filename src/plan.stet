@@ -87,6 +87,17 @@ pub fn equal_groups(keys: [Key]) -> List<List<Int>> {
       and every at in group { 0 <= at < keys.size and keys[at] == keys[group[0]] }
   }
 
+  // Each key has one group at most, and no entry is in it twice.
+  claim every j in 0..result.size {
+    every i in 0..j { keys[result[i][0]] < keys[result[j][0]] }
+  }
+
+  claim every group in result {
+    every j in 0..group.size {
+      every i in 0..j { group[i] != group[j] }
+    }
+  }
+
   order = new_order(keys)
   var groups = List<List<Int>>(), start = 0
   while start < order.size {
@@ -103,6 +114,17 @@ pub fn equal_groups(keys: [Key]) -> List<List<Int>> {
       group.size >= 2
         and group[0] != group[1]
         and every at in group { 0 <= at < keys.size and keys[at] == keys[group[0]] }
+    }
+
+    invariant every group in groups { start == order.size or keys[group[0]] < keys[order[start]] }
+    invariant every j in 0..groups.size {
+      every i in 0..j { keys[groups[i][0]] < keys[groups[j][0]] }
+    }
+
+    invariant every group in groups {
+      every j in 0..group.size {
+        every i in 0..j { group[i] != group[j] }
+      }
     }
 
     var end = start + 1

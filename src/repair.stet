@@ -39,6 +39,13 @@ pub fn begin(edit store: Store, main: Tree, take new_rules: Rules) -> Repair {
 
   claim if succeeds { holding.create returned _ }
 
+  // So no two names that the tree listed are equal under the rules that the repair is given.
+  claim before holding.create(_, _, goal) {
+    last tree.Tree.names returned names and every j in 0..names.size {
+      every i in 0..j { goal.key(names[i]) != goal.key(names[j]) }
+    }
+  }
+
   found = survey.of(store, main, new_rules)
   groups = found.equal_names()
   if not groups.is_empty() { fail EqualNames { groups } }
