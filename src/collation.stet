@@ -13,6 +13,8 @@ const unlisted_mark: u8 = 0xff  // This is above the first byte of any number.
 
 // `parts` has what the letter adds to a key at each level.
 type Letter { spelling: Text, parts: List<Key> }
+  claim @spelling.size > 0
+  claim every part in @parts { part.first() != adds_nothing }
 
 // For each level, a shortcut has the one byte that a byte of a name adds to its key, or one of
 // these.
@@ -26,6 +28,28 @@ pub type Rules {
   by_ascii: List<List<Letter>>,
   by_char: Map<Char, List<Letter>>,
   shortcuts: List<Shortcut>,
+}
+  claim @by_ascii.size == 128 and @shortcuts.size == @table.levels
+  claim every byte, group in @by_ascii {
+    every letter in group { is_whole(letter, @table) and letter.spelling[0] == byte }
+  }
+  claim every _, group in @by_char {
+    every letter in group { is_whole(letter, @table) }
+  }
+  claim every level, shortcut in @shortcuts { is_right_shortcut(shortcut, @by_ascii, level) }
+
+spec fn is_whole(letter: Letter, table: Table) -> Bool { letter.parts.size == table.levels }
+
+// A byte only has a shortcut if it's a letter, and no longer letter starts with it.
+spec fn is_right_shortcut(shortcut: Shortcut, by_ascii: [List<Letter>], level: Int) -> Bool {
+  every byte in 0..256 {
+    shortcut[byte] == look_up_letter
+      or (byte < by_ascii.size
+        and by_ascii[byte] is [only]
+        and only.spelling.size == 1
+        and only.parts.get(level) is some(part)
+        and if shortcut[byte] == adds_nothing { part.is_empty() } else { part == [shortcut[byte]] })
+  }
 }
 
 pub fn Rules.new(take table: Table) -> Rules {
@@ -50,6 +74,8 @@ pub fn Rules.new(take table: Table) -> Rules {
 }
 
 fn shortcut_for(by_ascii: [List<Letter>], level: Int) -> Shortcut {
+  claim is_right_shortcut(result, by_ascii, level)
+
   var shortcut = [look_up_letter; 256]
   for byte, group in by_ascii {
     if group is [only] and only.spelling.size == 1 {
@@ -65,8 +91,12 @@ fn shortcut_for(by_ascii: [List<Letter>], level: Int) -> Shortcut {
 }
 
 fn key_part(weights: [Weight], level: Int) -> Key {
+  claim result.first() != adds_nothing
+
   var part = Key()
   for weight in weights {
+    invariant part.first() != adds_nothing
+
     if weight[level] != 0 { put_number(edit part, weight[level]) }
   }
 
@@ -88,67 +118,163 @@ fn char_at(text: Str, at: Int) -> Char {
 // Returns the longest letter of the table that `name` has at this offset.
 fn Rules.letter_at(self, name: Str, at: Int) -> read Letter? {
   from self
+  require 0 <= at < name.size
 
   first = name[at]
-  group = if first < 128 { @by_ascii[first] } else { try @by_char.get(char_at(name, at)) }
+  group = if first < 128 {
+    @by_ascii[first]
+  } else {
+    try @by_char.get((try name.bytes.decode_char(at)).0)
+  }
+
   group.first_where(letter => name.bytes[at..].starts_with(letter.spelling))
 }
 
-// Passes on the name's key a byte at a time, until `accept` returns false. Returns whether all of
-// it was accepted.
-inline fn Rules.each_key_byte(self, name: Str, accept: fn(u8) -> Bool) -> Bool {
-  for level, shortcut in @shortcuts {
-    var at = 0
-    while at < name.size {
-      quick = shortcut[name[at]]
-      if quick != look_up_letter {
-        if quick != adds_nothing and not accept(quick) { return false }
-        at += 1
-      } else if @letter_at(name, at) is some(letter) {
-        if not letter.parts[level].all(byte => accept(byte)) { return false }
-        at += letter.spelling.size
-      } else {
-        // A character that isn't in the table sorts after all that are, by its code point.
-        spelling = name.bytes[at..at + char_at(name, at).utf8_size()]
-        if level == 0 and not (accept(unlisted_mark) and spelling.all(byte => accept(byte))) {
-          return false
-        }
+// What the name adds to its key at one level, from this offset on. It uses no shortcuts.
+spec fn Rules.level_from(self, name: Str, level: Int, at: Int) -> [u8] {
+  require 0 <= level < @table.levels, 0 <= at
+  decreases name.size - at
 
-        at += spelling.size
-      }
-    }
-
-    if not accept(end_of_level) { return false }
+  if at >= name.size { return [] }
+  if @letter_at(name, at) is some(letter) {
+    return letter.parts[level] + @level_from(name, level, at + letter.spelling.size)
   }
 
-  true
+  (_, size) = name.bytes.decode_char(at) else return []
+  rest = @level_from(name, level, at + size)
+  if level == 0 { [unlisted_mark] + name.bytes[at..at + size] + rest } else { rest }
+}
+
+// The name's key, from this level on.
+spec fn Rules.key_from(self, name: Str, level: Int) -> [u8] {
+  require 0 <= level
+  decreases @table.levels - level
+
+  if level >= @table.levels { return [] }
+  @level_from(name, level, 0) + [end_of_level] + @key_from(name, level + 1)
+}
+
+// What `size` bytes of a name add to its key at one level: `first`, unless that's `adds_nothing`,
+// and then `rest`.
+data Piece { size: Int, first: u8, rest: [u8] }
+
+spec fn Piece.bytes(self) -> [u8] {
+  if @first == adds_nothing { @rest } else { [@first] + @rest }
+}
+
+inline fn Rules.piece_at(self, name: Str, level: Int, at: Int) -> Piece {
+  require 0 <= level < @shortcuts.size, 0 <= at < name.size
+  claim 0 < result.size <= name.size - at
+  claim @level_from(name, level, at) == result.bytes() + @level_from(name, level, at + result.size)
+
+  quick = @shortcuts[level][name[at]]
+  if quick != look_up_letter { return Piece { size: 1, first: quick, rest: [] } }
+  if @letter_at(name, at) is some(letter) {
+    return Piece { size: letter.spelling.size, first: adds_nothing, rest: letter.parts[level] }
+  }
+
+  // A character that isn't in the table sorts after all that are, by its code point.
+  (_, size) = name.bytes.decode_char(at) else panic("a letter is made of whole characters")
+  if level > 0 { return Piece { size, first: adds_nothing, rest: [] } }
+  Piece { size, first: unlisted_mark, rest: name.bytes[at..at + size] }
 }
 
 pub fn Rules.key(self, name: Str) -> Key {
+  claim result == @key_from(name, 0)
+
   var key = Key()
   key.reserve((name.size + 1) * @table.levels)
-  _ = @each_key_byte(name, byte => {
-    key.push(byte)
-    true
-  })
+  for level in 0..@shortcuts.size {
+    invariant key + @key_from(name, level) == @key_from(name, 0)
+
+    spec earlier_levels = key
+    var at = 0
+    while at < name.size {
+      invariant key + @level_from(name, level, at) == earlier_levels + @level_from(name, level, 0)
+
+      piece = @piece_at(name, level, at)
+      if piece.first != adds_nothing { key.push(piece.first) }
+      for byte in piece.rest { key.push(byte) }
+      at += piece.size
+    }
+
+    key.push(end_of_level)
+  }
 
   key
+}
+
+spec fn order_of_keys(left: [u8], right: [u8]) -> Order {
+  if left < right { :before } else if left == right { :equal } else { :after }
 }
 
 // Says where `name` sorts beside the name that these rules gave `key`. It's much quicker than
 // making a second key, since it stops at the first difference.
 pub fn Rules.compare(self, name: Str, key: [u8]) -> Order {
-  var at = 0, order = Order.equal
+  claim result == order_of_keys(@key_from(name, 0), key)
 
-  // No key is a prefix of another, so `at` can't pass the end of `key`.
-  _ = @each_key_byte(name, byte => {
-    if byte != key[at] {
-      order = if byte < key[at] { :before } else { :after }
+  spec answer = order_of_keys(@key_from(name, 0), key)
+  var matched = 0
+  for level in 0..@shortcuts.size {
+    invariant 0 <= matched <= key.size
+    invariant order_of_keys(@key_from(name, level), key[matched..]) == answer
+
+    spec later = [end_of_level] + @key_from(name, level + 1)
+    var at = 0
+    while at < name.size {
+      invariant 0 <= matched <= key.size
+      invariant order_of_keys(@level_from(name, level, at) + later, key[matched..]) == answer
+
+      piece = @piece_at(name, level, at)
+      at += piece.size
+      spec following = @level_from(name, level, at) + later
+      if piece.first != adds_nothing {
+        proof first_byte_decides(piece.first, piece.rest + following, key, matched)
+        if difference(piece.first, key, matched) is some(order) { return order }
+        matched += 1
+      }
+
+      for done, byte in piece.rest {
+        invariant 0 <= matched <= key.size
+        invariant order_of_keys(piece.rest[done..] + following, key[matched..]) == answer
+
+        proof first_byte_decides(byte, piece.rest[done + 1..] + following, key, matched)
+        if difference(byte, key, matched) is some(order) { return order }
+        matched += 1
+      }
     }
 
-    at += 1
-    order is :equal
-  })
+    proof first_byte_decides(end_of_level, @key_from(name, level + 1), key, matched)
+    if difference(end_of_level, key, matched) is some(order) { return order }
+    matched += 1
+  }
 
-  order
+  if matched == key.size { :equal } else { :before }
+}
+
+// A search of a tree and a plan for its repair never disagree about which name comes first.
+pub proof fn comparing_agrees_with_keys(rules: Rules, name: Str, key: [u8]) {
+  claim if rules.key(name) returns own and rules.compare(name, key) returns order {
+    order == order_of_keys(own, key)
+  }
+}
+
+// Returns none if `key` has this byte at that offset.
+inline fn difference(byte: u8, key: [u8], at: Int) -> Order? {
+  other = key.get(at) else return :after
+  if byte == other { none } else if byte < other { :before } else { :after }
+}
+
+proof fn first_byte_decides(byte: u8, rest: [u8], key: [u8], at: Int) {
+  require 0 <= at <= key.size
+  claim order_of_keys([byte] + rest, key[at..])
+    == if at == key.size or byte > key[at] {
+      Order.after
+    } else if byte < key[at] {
+      Order.before
+    } else {
+      order_of_keys(rest, key[at + 1..])
+    }
+
+  if at < key.size and byte == key[at] { less_past([byte] + rest, key[at..], 1) }
 }
