@@ -31,14 +31,38 @@ pub type Rules {
 }
   claim @by_ascii.size == 128 and @shortcuts.size == @table.levels
   claim every byte, group in @by_ascii {
-    every letter in group { is_whole(letter, @table) and letter.spelling[0] == byte }
+    is_right_group(group, @table) and every letter in group { letter.spelling[0] == byte }
   }
-  claim every _, group in @by_char {
-    every letter in group { is_whole(letter, @table) }
-  }
+  claim every _, group in @by_char { is_right_group(group, @table) }
+  claim every spelling, _ in @table.letters { is_filed(spelling, @by_ascii, @by_char) }
   claim every level, shortcut in @shortcuts { is_right_shortcut(shortcut, @by_ascii, level) }
 
-spec fn is_whole(letter: Letter, table: Table) -> Bool { letter.parts.size == table.levels }
+spec fn is_listed(letter: Letter, table: Table) -> Bool {
+  letter.parts.size == table.levels and table.letters.has(letter.spelling)
+}
+
+spec fn is_right_group(group: [Letter], table: Table) -> Bool {
+  (every letter in group { is_listed(letter, table) }) and every j in 0..group.size {
+    every i in 0..j { group[i].spelling.size >= group[j].spelling.size }
+  }
+}
+
+spec fn has_spelling(group: [Letter], spelling: Str) -> Bool {
+  any letter in group { letter.spelling == spelling }
+}
+
+spec fn is_filed(
+  spelling: Str,
+  by_ascii: [List<Letter>],
+  by_char: Map<Char, List<Letter>>,
+) -> Bool {
+  (char, _) = spelling.bytes.decode_char(0) else return false
+  if spelling[0] < 128 {
+    by_ascii.get(spelling[0]) is some(group) and has_spelling(group, spelling)
+  } else {
+    by_char.get(char) is some(group) and has_spelling(group, spelling)
+  }
+}
 
 // A byte only has a shortcut if it's a letter, and no longer letter starts with it.
 spec fn is_right_shortcut(shortcut: Shortcut, by_ascii: [List<Letter>], level: Int) -> Bool {
@@ -60,7 +84,30 @@ pub fn Rules.new(take table: Table) -> Rules {
 
   letters.sort_by(letter => -letter.spelling.size)
   var by_ascii = List.filled(128, List<Letter>()), by_char = Map<Char, List<Letter>>()
-  for letter in take letters {
+  prove every spelling, _ in table.letters { has_spelling(letters, spelling) }
+  prove is_right_group(letters, table)
+  for at, letter in letters {
+    invariant by_ascii.size == 128
+    invariant every byte, group in by_ascii {
+      every filed in group { filed.spelling[0] == byte }
+    }
+
+    invariant every group in by_ascii { is_right_group(group, table) }
+    invariant every _, group in by_char { is_right_group(group, table) }
+    invariant every group in by_ascii {
+      every filed in group {
+        at == letters.size or filed.spelling.size >= letters[at].spelling.size
+      }
+    }
+
+    invariant every _, group in by_char {
+      every filed in group {
+        at == letters.size or filed.spelling.size >= letters[at].spelling.size
+      }
+    }
+
+    invariant every i in 0..at { is_filed(letters[i].spelling, by_ascii, by_char) }
+
     char = char_at(letter.spelling, 0)
     if Int(char) < 128 {
       by_ascii[Int(char)].push(letter)
@@ -119,6 +166,23 @@ fn char_at(text: Str, at: Int) -> Char {
 fn Rules.letter_at(self, name: Str, at: Int) -> read Letter? {
   from self
   require 0 <= at < name.size
+  claim if result is some(letter) {
+    is_listed(letter, @table) and name.bytes[at..].starts_with(letter.spelling)
+  }
+
+  claim every spelling, _ in @table.letters {
+    if name.bytes[at..].starts_with(spelling) {
+      result is some(letter) and letter.spelling.size >= spelling.size
+    }
+  }
+
+  prove every spelling, _ in @table.letters {
+    if name.bytes[at..].starts_with(spelling) {
+      name.bytes.decode_char(at) == spelling.bytes.decode_char(0) and name[at] == spelling[0]
+    }
+  } by {
+    same_first_char(name, at, spelling)
+  }
 
   first = name[at]
   group = if first < 128 {
@@ -128,6 +192,14 @@ fn Rules.letter_at(self, name: Str, at: Int) -> read Letter? {
   }
 
   group.first_where(letter => name.bytes[at..].starts_with(letter.spelling))
+}
+
+proof fn same_first_char(name: Str, at: Int, spelling: Str) {
+  require 0 <= at < name.size, name.bytes[at..].starts_with(spelling)
+  require spelling.bytes.decode_char(0) is not none
+  claim name.bytes.decode_char(at) == spelling.bytes.decode_char(0)
+
+  prove every i in 0..spelling.size { name[at + i] == spelling[i] }
 }
 
 // What the name adds to its key at one level, from this offset on. It uses no shortcuts.
