@@ -38,7 +38,9 @@ pub type Rules {
   claim every level, shortcut in @shortcuts { is_right_shortcut(shortcut, @by_ascii, level) }
 
 spec fn is_listed(letter: Letter, table: Table) -> Bool {
-  letter.parts.size == table.levels and table.letters.has(letter.spelling)
+  letter.parts.size == table.levels
+    and table.letters.get(letter.spelling) is some(weights)
+    and every level, part in letter.parts { part == numbers_at(weights, level) }
 }
 
 spec fn is_right_group(group: [Letter], table: Table) -> Bool {
@@ -137,11 +139,62 @@ fn shortcut_for(by_ascii: [List<Letter>], level: Int) -> Shortcut {
   shortcut
 }
 
+spec fn number_bytes(number: Number) -> [u8] {
+  if number == 0 { return [] }
+  if number < first_long_number { return [u8(number)] }
+  size = (u64(number).bit_width() + 7) / 8
+  [u8(first_long_number + size)] + u64(number).be_bytes()[8 - size..]
+}
+
+spec fn numbers_at(weights: [Weight], level: Int) -> [u8] {
+  weights.flat_map(weight => number_bytes(weight.get(level) else 0))
+}
+
+// Whatever follows in each key, the end of a level sorts before a number, that before a larger
+// number, and any number before a character that isn't listed.
+pub proof fn numbers_sort_by_value(number: Number, larger: Number, rest: [u8], other_rest: [u8]) {
+  require number > 0
+  claim [end_of_level] + other_rest < number_bytes(number) + rest
+  claim if number < larger {
+    number_bytes(number) + rest < number_bytes(larger) + other_rest
+  }
+
+  claim number_bytes(number) + rest < [unlisted_mark] + other_rest
+
+  low = number_bytes(number)
+  high = number_bytes(larger)
+  less_past([end_of_level] + other_rest, low + rest, 0)
+  less_past(low + rest, [unlisted_mark] + other_rest, 0)
+  if number < larger {
+    prove low[0] <= high[0]
+    if low[0] < high[0] {
+      less_past(low + rest, high + other_rest, 0)
+    } else {
+      prove low.size == high.size
+      digits_sort_by_value(u64(number), u64(larger), low.size - 1)
+      less_past(low, high, 1)
+      less_before(low + rest, high + other_rest, low.size)
+    }
+  }
+}
+
+proof fn digits_sort_by_value(number: u64, larger: u64, size: Int) {
+  require number < larger, 1 <= size <= 8, larger.bit_width() <= 8 * size
+  claim number.be_bytes()[8 - size..] < larger.be_bytes()[8 - size..]
+
+  prove number.be_bytes()[..8 - size] == larger.be_bytes()[..8 - size] by { cases size }
+
+  big_endian_order(number.be_bytes(), larger.be_bytes())
+  less_past(number.be_bytes(), larger.be_bytes(), 8 - size)
+}
+
 fn key_part(weights: [Weight], level: Int) -> Key {
+  claim result == numbers_at(weights, level)
   claim result.first() != adds_nothing
 
   var part = Key()
-  for weight in weights {
+  for at, weight in weights {
+    invariant part == numbers_at(weights[..at], level)
     invariant part.first() != adds_nothing
 
     if weight[level] != 0 { put_number(edit part, weight[level]) }
@@ -152,6 +205,8 @@ fn key_part(weights: [Weight], level: Int) -> Key {
 
 // A large number starts with its size, so that a longer one sorts later.
 fn put_number(edit key: Key, number: Number) {
+  claim if number > 0 { key == old key + number_bytes(number) }
+
   if number < first_long_number { return key.push(u8(number)) }
   size = (u64(number).bit_width() + 7) / 8
   key.push(u8(first_long_number + size))
