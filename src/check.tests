@@ -34,3 +34,15 @@ test "a page that's lost or used twice is reported" {
   expect check_pages(store, []) fails Damaged { problem: "a page is neither used nor free" }
   expect check_pages(store, [id, id]) fails Damaged { problem: "a page has two uses" }
 }
+
+test "leaves at different depths are reported" {
+  var store = Store(pages.create("index", 64))
+  sample = tree.create(edit store, rules_from(""))
+  leaves = ["a", "b", "c"].map(name => store.add(leaf(name)))
+  right = store.add(:branch(Branch { keys: ["c"], children: leaves[1..] }))
+  store.node_to_change(sample.head.root) =
+    :branch(Branch { keys: ["b"], children: [leaves[0], right] })
+  expect check_tree(store, sample) fails Damaged {
+    problem: "a tree's leaves are at different depths",
+  }
+}

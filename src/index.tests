@@ -1,5 +1,7 @@
 // Runs whole repairs on generated rules and names, beside a model of what the spec promises.
+import io
 import system { FakeDisk }
+import ./damage { Damaged }
 import ./samples { ModelKey, SampleTable, model_key, random_names, table_of }
 
 with Fs, Disk, FileInfo, FileControl = FakeDisk.new()
@@ -147,4 +149,94 @@ test "entries can't be changed while a repair is unfinished" {
   expect index.delete("a") fails Refusal.repair_unfinished
   expect index.begin_repair(weights.parse("")) fails Refusal.repair_unfinished
   expect not index.begin_repair(weights.parse("b 1"))
+}
+
+// The rules of the next test ignore dashes, so these often count as equal.
+table Spelling | text: Str {
+  a            | "a"
+  dash_a       | "-a"
+  b            | "b"
+  b_dash       | "b-"
+  c            | "c"
+}
+
+type Request = add(Spelling) | set(Spelling) | rename(Spelling, Spelling) | delete(Spelling)
+
+// Returns none if the request should be refused.
+fn after_request(entries: [Entry], request: Request, value: Str, table: Table) -> List<Entry>? {
+  var changed = copy entries
+  match request {
+    :add(name) => changed.push(Entry { name: name.text, value })
+    :set(name) => changed[try position_of(name, entries)].value = value
+    :rename(name, new_name) => changed[try position_of(name, entries)].name = new_name.text
+    :delete(name) => _ = changed.remove(try position_of(name, entries))
+  }
+
+  if distinct_names(changed.map(entry => copy entry.name), table).size < changed.size {
+    return none
+  }
+
+  changed
+}
+
+fn position_of(name: Spelling, entries: [Entry]) -> Int? {
+  entries.find_where(entry => entry.name == name.text)
+}
+
+test "no change merges or overwrites entries, and one that's refused does nothing" (
+  requests: List<Request>,
+) {
+  table = weights.parse("- 0")
+  var entries = create_with(["a", "b"], table), index = open_to_write("index")
+  for at, request in requests.first_items(30) {
+    value = "{at}".repeat(at)
+    expected = after_request(entries, request, value, table)
+    var is_refused = false
+    {
+      match request {
+        :add(name) => index.add(Entry { name: name.text, value })
+        :set(name) => index.set(Entry { name: name.text, value })
+        :rename(name, new_name) => index.rename(name.text, new_name.text)
+        :delete(name) => index.delete(name.text)
+      }
+    } catch Refusal(_) {
+      is_refused = true
+    }
+
+    index.commit()
+    expect is_refused == (expected is none)
+    if expected is some(changed) { entries = changed }
+    expect_seen(entries, table, Spelling.all.map(name => copy name.text))
+  }
+}
+
+fn open_and_check() { open_to_read("index").check() }
+
+test "whichever page is damaged during a repair, each answer is right or reports damage" {
+  names = "a b c d e f g h".words().map(name => copy name)
+  entries = create_with(names, weights.parse(""))
+  var index = open_to_write("index")
+  expect index.begin_repair(weights.parse("h 1\nd 2"))
+  for _ in 0..each(0..5) { _ = index.repair_step(1) }
+  index.commit()
+  expected = in_order(entries, index.rules().table)
+  _ = take index
+
+  sound = io.read("index/pages")
+  for page in 0..sound.size / 64 {
+    var damaged = copy sound
+    damaged[page * 64 + 20] ^= 1
+    io.save("index/pages", damaged)
+    expect open_and_check() fails Damaged { .. }
+
+    var reader = open_to_read("index") catch Damaged(_) { continue }
+    for entry in entries {
+      found = reader.find(entry.name) catch Damaged(_) { continue }
+      expect found == entry
+    }
+
+    var listed = List<Entry>()
+    reader.each_entry(entry => listed.push(entry)) catch Damaged(_) { continue }
+    expect listed == expected
+  }
 }

@@ -170,6 +170,23 @@ test "a change that's said to be safe in the journal survives a power cut" with 
   })
 }
 
+test "a command that can't finish an earlier change doesn't call its own safe" with scenarios {
+  with_index(() => {
+    expect run_with_failing_pages("ix add a 1").stderr.contains("safe in the journal")
+    outcome = run_with_failing_pages("ix add b 2")
+    expect outcome.exit_code == 2 and not outcome.stderr.contains("safe in the journal")
+    expect output_of("ix list") == "a\t1\n"
+  })
+}
+
+// The disk fails after the two syncs that save a journal.
+fn run_with_failing_pages(arguments: Str) -> CommandResult {
+  main_host().edit_disk((edit disk) => disk.syncs_before_failure = 2)
+  outcome = run_command(arguments)
+  main_host().edit_disk((edit disk) => disk.syncs_before_failure = none)
+  outcome
+}
+
 table Concurrent | arguments: Str {
   add            | "ix add b 1"
   add_equal      | "ix add B 2"
@@ -332,9 +349,7 @@ test "a repair's journal isn't written over a copy of the pages that was put bac
   with_sample(() => {
     backup = saved_pages()
     _ = output_of("ix repair new --steps {each(0..3)}")
-    main_host().edit_disk((edit disk) => disk.syncs_before_failure = 2)  // These save the journal.
-    expect run_command("ix repair").stderr.contains("safe in the journal")
-    main_host().edit_disk((edit disk) => disk.syncs_before_failure = none)
+    expect run_with_failing_pages("ix repair").stderr.contains("safe in the journal")
     left_behind = read_file_bytes("ix/journal")
 
     write_file("ix/pages", backup)

@@ -71,3 +71,12 @@ test "a tree isn't switched to new rules while a branch key is wrong under them"
     problem: "a branch key doesn't divide its children",
   }
 }
+
+test "rules that were switched in the wrong phase are reported" {
+  var store = Store(pages.create("index", 64)), main = tree_of(edit store, "a b c")
+  repair = begin(edit store, main, rules_from("c 1"))
+  main.switch_rules(edit store, repair.new_rules())
+  expect repair.check(store, main) fails Damaged {
+    problem: "the lifted entries are sorted by other rules than the rest",
+  }
+}
