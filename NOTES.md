@@ -38,3 +38,11 @@
   change is made whole or not at all, so look before you repeat it.
 - A repair needs room for two copies of the lifted entries. Freed pages are used again, but the file
   never shrinks.
+- A `journal` that was written for other pages is damage: every command exits with 4, and leaves both
+  files as they are. So when you put back a copy of `pages`, move the `journal` away. A copy from
+  just before the journal's own commit does fit it, and gets that commit.
+- A `pages` file with no bytes is damage, and so is a missing one whose `journal` is there, unless
+  that's the journal of an interrupted `create`. `create` doesn't replace a damaged index, so remove
+  its folder first.
+- An index from before headers had fingerprints still works, and gets one at its next commit. A
+  journal from that time is used with any pages that are of a fitting size and show no fingerprint.

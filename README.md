@@ -67,24 +67,41 @@ and one that scatters nearly all of them 23 s. A repair or a preview keeps all t
 which took up to 280 MB.
 
 ## What's proved, and what's tested
-**Proved,** for any list of sort keys:
-- The entries that a plan keeps are in order, and no other choice would lift out fewer.
-- A plan's groups of equal names include every pair with equal keys, and only such entries.
+**Proved** about sorting, for any table and name:
+- A name is read by the longest letters that the table lists, and its key has their numbers, level
+  by level. In a key, a smaller number sorts first, whatever follows it, and an unlisted character
+  sorts after any number.
+- The quick comparison that searches use gives the same answer as comparing whole keys.
 
-**Proved** about what the program does:
-- A repair doesn't begin unless the search for equal names has found none.
-- Only a commit changes what a file holds. It saves its journal before it touches the pages, and
-  removes it only after it has synced them.
+**Proved** about a plan, for whatever names a tree lists. That it lists them all is only tested.
+- It's made from each name's key under the new rules.
+- The entries that it keeps are in order, and no other choice would lift out fewer.
+- Its groups of equal names include every pair with equal keys, and only such names, each once.
+- The moves for a preview are the entries that it lifts, with their old and new positions.
+- A repair doesn't begin if two of the names have the same key under the new rules.
+
+**Proved** about files:
+- Only a commit, or finishing one after a crash, changes what a file holds. It saves its journal
+  before it touches the pages, and removes it only after it has synced them.
 - A preview writes nothing.
 
-**Checked on every run:** each page's and journal's checksum as it's read, and the whole tree's
-order under the new rules before the switch to them is committed. A checksum can't tell that a page
-was swapped for its own older version, or that someone removed the journal after a crash.
+**Checked as it runs:**
+- Each page's and journal's checksum, as it's read.
+- That a leftover journal was written for these pages, by a fingerprint of them in the header. It's
+  proved that such a journal is only written to the pages after that check has passed.
+- The whole tree's order under the new rules, at the switch to them. It's proved that the step fails
+  unless the tree that it leaves has passed that check, and that a failed step isn't committed.
+- In `check`, that the pages add up to the fingerprint. Other commands can't tell that a page was
+  swapped for its own older version, or that a journal was removed with its commit half made.
+  Nothing can tell that the whole index went back to an earlier commit.
 
 **Only tested:**
-- Reading rules, and making sort keys from names, against a slow model.
-- The tree, and that a repair carries out its plan, even when it's resumed. On generated rules, each
-  entry is looked up after every step, and the moves are compared with the preview and a slow count.
+- That those checks catch what they should, and pass a sound index.
+- Reading rules, printing results, and that whole names sort as a slow model says.
+- The tree, adding, changing and deleting entries, and that a repair carries out its plan, even when
+  it's resumed. On generated rules, each entry is looked up after every step, and the moves are
+  compared with the preview and a slow count. Those rules have one to four levels, and letters of up
+  to five characters and five weights.
 - That nothing is lost or half made after a kill, a power cut or a disk failure, and that commands
   can run at once, on a simulated machine.
 - The built program on a million entries, and with real kills and readers during a repair.

@@ -34,7 +34,7 @@ pub fn Survey.names_to_lift(self) -> List<Text> {
 }
 
 pub fn Survey.moves(self) -> List<Move> {
-  // A preview shows just the entries that a repair lifts, each with its place in both orders.
+  // These are just the entries that the plan lifts, each with its place in both orders.
   claim result.map(move => move.name) == @names_to_lift()
   claim every move in result { @names.get(move.from - 1) == move.name }
   claim every move in result { plan.new_order(@keys).get(move.to - 1) == move.from - 1 }
