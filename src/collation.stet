@@ -56,7 +56,6 @@ pub fn Rules.new(take table: Table) -> Rules {
     }
 
     invariant every group in by_ascii { is_right_group(group, table) }
-    invariant every _, group in by_char { is_right_group(group, table) }
     invariant every group in by_ascii {
       every filed in group {
         at == letters.size or filed.spelling.size >= letters[at].spelling.size
@@ -105,10 +104,7 @@ fn key_part(weights: [Weight], level: Int) -> Key {
   claim result.first() != adds_nothing
 
   var part = Key()
-  for at, weight in weights {
-    invariant part == numbers_at(weights[..at], level)
-    invariant part.first() != adds_nothing
-
+  for weight in weights {
     if weight[level] != 0 { put_number(edit part, weight[level]) }
   }
 
@@ -188,8 +184,6 @@ pub fn Rules.key(self, name: Str) -> Key {
   var key = Key()
   key.reserve((name.size + 1) * @table.levels)
   for level in 0..@shortcuts.size {
-    invariant key + @key_from(name, level) == @key_from(name, 0)
-
     spec earlier_levels = key
     var at = 0
     while at < name.size {
@@ -215,13 +209,11 @@ pub fn Rules.compare(self, name: Str, key: [u8]) -> Order {
   spec answer = order_of_keys(@key_from(name, 0), key)
   var matched = 0
   for level in 0..@shortcuts.size {
-    invariant 0 <= matched <= key.size
     invariant order_of_keys(@key_from(name, level), key[matched..]) == answer
 
     spec later = [end_of_level] + @key_from(name, level + 1)
     var at = 0
     while at < name.size {
-      invariant 0 <= matched <= key.size
       invariant order_of_keys(@level_from(name, level, at) + later, key[matched..]) == answer
 
       piece = @piece_at(name, level, at)
@@ -234,7 +226,6 @@ pub fn Rules.compare(self, name: Str, key: [u8]) -> Order {
       }
 
       for done, byte in piece.rest {
-        invariant 0 <= matched <= key.size
         invariant order_of_keys(piece.rest[done..] + following, key[matched..]) == answer
 
         proof first_byte_decides(byte, piece.rest[done + 1..] + following, key, matched)

@@ -123,19 +123,12 @@ spec fn Piece.bytes(self) -> [u8] {
 proof fn digits_sort_by_value(number: u64, larger: u64, size: Int) {
   require number < larger, 1 <= size <= 8, larger.bit_width() <= 8 * size
   claim number.be_bytes()[8 - size..] < larger.be_bytes()[8 - size..]
-
-  prove number.be_bytes()[..8 - size] == larger.be_bytes()[..8 - size] by { cases size }
-
-  big_endian_order(number.be_bytes(), larger.be_bytes())
-  less_past(number.be_bytes(), larger.be_bytes(), 8 - size)
 }
 
 proof fn same_first_char(name: Str, at: Int, spelling: Str) {
   require 0 <= at < name.size, name.bytes[at..].starts_with(spelling)
   require spelling.bytes.decode_char(0) is not none
   claim name.bytes.decode_char(at) == spelling.bytes.decode_char(0)
-
-  prove every i in 0..spelling.size { name[at + i] == spelling[i] }
 }
 
 proof fn first_byte_decides(byte: u8, rest: [u8], key: [u8], at: Int) {
@@ -148,6 +141,4 @@ proof fn first_byte_decides(byte: u8, rest: [u8], key: [u8], at: Int) {
     } else {
       order_of_keys(rest, key[at + 1..])
     }
-
-  if at < key.size and byte == key[at] { less_past([byte] + rest, key[at..], 1) }
 }

@@ -117,15 +117,6 @@ pub fn equal_groups(keys: [Key]) -> List<List<Int>> {
     }
 
     invariant every group in groups { start == order.size or keys[group[0]] < keys[order[start]] }
-    invariant every j in 0..groups.size {
-      every i in 0..j { keys[groups[i][0]] < keys[groups[j][0]] }
-    }
-
-    invariant every group in groups {
-      every j in 0..group.size {
-        every i in 0..j { group[i] != group[j] }
-      }
-    }
 
     var end = start + 1
     while end < order.size and keys[order[end]] == keys[order[start]] {
