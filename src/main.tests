@@ -111,14 +111,30 @@ test "a damaged index is reported" with scenarios {
   })
 }
 
-test "a check notices an old value that has come back" with scenarios {
+fn with_old_value_back(scene: fn()) {
   with_index(() => {
     _ = output_of("ix add a 1")
     older = saved_pages()
     _ = output_of("ix set a 2")
     write_file("ix/pages", concat([saved_pages()[..64], older[64..]]))
+    scene()
+  })
+}
+
+test "a check notices an old value that has come back" with scenarios {
+  with_old_value_back(() => {
     expect run_command("ix check")
       == failure(4, "the index is damaged: the pages aren't all from the same commit")
+  })
+}
+
+test "an old value that has come back isn't given as an answer, or built on" with scenarios {
+  with_old_value_back(() => {
+    damaged_pages = saved_pages()
+    write_file("new", new_rules)
+    expect run_command("ix {each("get a", "list", "preview new", "repair new", "rename a b")}")
+      == failure(4, "the index is damaged: the pages aren't all from the same commit")
+    expect saved_pages() == damaged_pages
   })
 }
 
