@@ -39,6 +39,11 @@ pub fn open_to_read(folder: Path) -> Index { open(Store(pages.open_to_read(folde
 pub fn open_to_write(folder: Path) -> Index { open(Store(pages.open_to_write(folder))) }
 
 fn open(take store: Store) -> Index {
+  // Nothing is read or changed in pages that haven't been found to be from one commit.
+  claim if succeeds {
+    last pages.Pages.check_fingerprint(checked) returned _ and identical(checked, result.store.file)
+  }
+
   catalog = records.load<Catalog>(store.file, catalog_page)
   main = tree.open(store, catalog.main)
   Index { repair: catalog.repair.map(saved => repair.open(store, saved)), store, main }

@@ -1,5 +1,6 @@
 // Runs whole repairs on generated rules and names, beside a model of what the spec promises.
 import io
+import random
 import system { FakeDisk }
 import ./damage { Damaged }
 import ./samples { ModelKey, SampleTable, model_key, random_names, table_of }
@@ -238,5 +239,45 @@ test "whichever page is damaged during a repair, each answer is right or reports
     var listed = List<Entry>()
     reader.each_entry(entry => listed.push(entry)) catch Damaged(_) { continue }
     expect listed == expected
+  }
+}
+
+// Returns the file as it was after each commit of some changes, and of a repair.
+fn versions_of_pages() -> List<List<u8>> {
+  _ = create_with(["a", "b", "c", "d", "e", "f", "g", "h"], weights.parse(""))
+  var index = open_to_write("index"), versions: List<List<u8>> = [io.read("index/pages")]
+  for step in 0..8 {
+    match step {
+      0 => index.set(Entry { name: "a", value: "new" })
+      1 => index.delete("e")
+      2 => _ = index.begin_repair(weights.parse("h 1\nd 2"))
+      else => _ = index.repair_step(1)
+    }
+
+    index.commit()
+    versions.push(io.read("index/pages"))
+  }
+
+  versions
+}
+
+test "a mix of two commits' pages is only opened if it's just what a commit left" (seed: u64) {
+  versions = versions_of_pages()
+  var rng = random.new(seed)
+  for version in versions {
+    other = versions[rng.below(versions.size)]
+    var mixed = copy version
+    for _ in 0..=rng.below(8) {
+      start = rng.below(min(mixed.size, other.size) / 64) * 64
+      for at in start..start + 64 { mixed[at] = other[at] }
+    }
+
+    io.save("index/pages", mixed)
+    if versions.has(mixed) {
+      expect open_and_check() succeeds
+    } else {
+      expect open_to_read("index") fails Damaged { .. }
+      expect open_to_write("index") fails Damaged { .. }
+    }
   }
 }

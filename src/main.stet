@@ -31,6 +31,10 @@ claim never uses files except [
   io.File.unlock,
 ]
 
+// No command gets at the pages without the checks that an index makes as it's opened.
+claim never uses pages.open_to_read except [index.open_to_read]
+claim never uses pages.open_to_write except [index.open_to_write]
+
 // The rules are only switched by a step of the `repair` command.
 claim never uses tree.Tree.switch_rules except [repair.Repair.step]
 claim never uses repair.Repair.step except [commands.run_repair]
