@@ -44,6 +44,7 @@ fn open(take store: Store) -> Index {
     last pages.Pages.check_fingerprint(checked) returned _ and identical(checked, result.store.file)
   }
 
+  store.file.check_fingerprint()
   catalog = records.load<Catalog>(store.file, catalog_page)
   main = tree.open(store, catalog.main)
   Index { repair: catalog.repair.map(saved => repair.open(store, saved)), store, main }
@@ -162,5 +163,4 @@ pub fn Index.check(self) {
   var in_use = [catalog_page] + check.check_tree(@store, @main)
   if @repair is some(under_way) { in_use += under_way.check(@store, @main) }
   check.check_pages(@store, in_use)
-  @store.file.check_fingerprint()
 }

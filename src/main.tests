@@ -105,7 +105,7 @@ fn saved_pages() -> List<u8> {
 test "a damaged index is reported" with scenarios {
   with_index(() => {
     var saved = saved_pages()
-    saved[70] ^= 1
+    saved[each(70, 127)] ^= 1
     write_file("ix/pages", saved)
     expect run_command("ix list") == failure(4, "the index is damaged: page 1 fails its checksum")
   })

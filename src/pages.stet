@@ -8,7 +8,9 @@ import splitmix
 import ./damage { Damaged }
 import ./journal
 
-pub type PageSize = Int where 64 <= it <= 65_536, "has to be from 64 to 65536"
+const max_page_size = 65_536
+
+pub type PageSize = Int where 64 <= it <= max_page_size, "has to be from 64 to 65536"
 pub type PageId = Size
 
 // Page 0 is the header, so its number can also end a list of pages.
@@ -191,11 +193,21 @@ fn whole_fingerprint(
   staged: Map<Size, List<u8>>,
   header: Header,
 ) -> Fingerprint {
-  var sum: Fingerprint = 0
-  for id in 1..header.page_count {
-    offset = id * header.page_size
-    staged_share = staged.get(offset).map(page => share_of(page))
-    sum = sum +% (staged_share else saved_share(file, header.page_size, offset))
+  size = header.page_size
+  per_read = max_page_size / size
+  var sum: Fingerprint = 0, buffer = List.filled(per_read * size, u8(0))
+  for first in 1..header.page_count by per_read {
+    filled = if file is some(saved) { saved.read_at(first * size, edit buffer) } else { 0 }
+    for id in first..min(first + per_read, header.page_count) {
+      at = (id - first) * size
+      page = if staged.get(id * size) is some(newer) {
+        newer[..]
+      } else {
+        buffer[..filled].slice(at, at + size) else fail ends_before(id)
+      }
+
+      sum = sum +% share_of(page)
+    }
   }
 
   sum
@@ -203,7 +215,7 @@ fn whole_fingerprint(
 
 fn saved_share(file: read io.File?, size: PageSize, offset: Size) -> Fingerprint {
   page_end = saved_file(file).read_exact(offset + size - checksum_size, checksum_size)
-    else fail Damaged { problem: "the file ends before page {offset / size}" }
+    else fail ends_before(offset / size)
 
   share_of(page_end)
 }
@@ -222,6 +234,8 @@ fn saved_file(file: read io.File?) -> read io.File {
 pub fn Pages.check_fingerprint(self) {
   if @header.fingerprint is some(expected)
       and whole_fingerprint(@file, @staged, @header) != expected {
+    // If it's a checksum that was damaged, this says which.
+    for id in 1..@count() { _ = @read(id) }
     fail Damaged { problem: "the pages aren't all from the same commit" }
   }
 }
@@ -315,11 +329,11 @@ fn checksum(id: PageId, contents: [u8]) -> u32 {
 }
 
 fn read_page(file: io.File, size: PageSize, id: PageId) -> List<u8> {
-  page = file.read_exact(id * size, size)
-    else fail Damaged { problem: "the file ends before page {id}" }
-
+  page = file.read_exact(id * size, size) else fail ends_before(id)
   verified(page, size, id)
 }
+
+fn ends_before(id: PageId) -> Damaged { Damaged { problem: "the file ends before page {id}" } }
 
 // Returns the page without its checksum.
 fn verified(take page: List<u8>, size: PageSize, id: PageId) -> List<u8> {

@@ -151,6 +151,20 @@ test "a page that was swapped for its older version is reported, even after othe
   expect open_to_read("index").check_fingerprint() fails Damaged { .. }
 }
 
+test "the fingerprint covers a file that takes several reads" {
+  size: PageSize = each(64, 1000, max_page_size)
+  var pages = create("index", size)
+  for _ in 0..=2 * max_page_size / size { _ = pages.allocate() }
+  pages.commit()
+  older = io.read("index/pages")
+  pages.write(pages.count() - 1, copy "new".bytes)
+  pages.commit()
+  expect open_to_read("index").check_fingerprint() succeeds
+
+  io.save("index/pages", concat([io.read("index/pages")[..size], older[size..]]))
+  expect open_to_read("index").check_fingerprint() fails Damaged { .. }
+}
+
 fn change_page(id: PageId, text: Str) {
   var pages = open_to_write("index")
   pages.write(id, copy text.bytes)
