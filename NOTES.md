@@ -18,7 +18,7 @@
    merged with another, or overwritten by one.
 5. When a repair ends, the index has the same entries, in the order of the new rules.
 6. A preview changes nothing, and shows the moves that the repair then makes.
-7. A damaged file is reported, and never gives me a wrong answer.
+7. A damaged file is reported, and never gives me a wrong answer unless I ask for `--salvage`.
 
 ## Other rules that a user would notice
 - A name is UTF-8, isn't empty, and has no tab or line break. A value is UTF-8 with no line break.

@@ -38,7 +38,8 @@ a dash.
 | `status`, `rules`, `check` | Prints how far a repair has come, prints the rules in force, or looks for damage |
 
 It exits with 1 if a name isn't found or a request is refused, 2 for bad input or a file that can't
-be used, 3 if equal names need a decision, and 4 if the index is damaged.
+be used, 3 if equal names need a decision, and 4 if the index is damaged. With `--salvage`,
+`get`, `list` and `rules` read what they can of a damaged index, but their answers may be wrong.
 
 ## Rules
 Each line has a letter and its weight, which is a number for each level. Names are compared by the
@@ -64,7 +65,7 @@ is overwritten, and readers take their turns between steps.
 
 On a million short names, a repair that moves 7,000 took 0.5 s, one that reverses the alphabet 7 s,
 and one that scatters nearly all of them 23 s. A repair or a preview keeps all the names in memory,
-which took up to 280 MB.
+which took up to 280 MB. Every command first reads through the file for damage, so a `get` took 4 ms.
 
 ## What's proved, and what's tested
 **Proved** about sorting, for any table and name:
@@ -91,9 +92,10 @@ which took up to 280 MB.
   proved that such a journal is only written to the pages after that check has passed.
 - The whole tree's order under the new rules, at the switch to them. It's proved that the step fails
   unless the tree that it leaves has passed that check, and that a failed step isn't committed.
-- In `check`, that the pages add up to the fingerprint. Other commands can't tell that a page was
-  swapped for its own older version, or that a journal was removed with its commit half made.
-  Nothing can tell that the whole index went back to an earlier commit.
+- That the pages add up to the fingerprint, which catches a page that was swapped for its own older
+  version, or a journal that was removed with its commit half made. It's proved that an index is only
+  opened after that check has passed, except by `--salvage`. Nothing can tell that the whole index
+  went back to an earlier commit.
 
 **Only tested:**
 - That those checks catch what they should, and pass a sound index.

@@ -50,19 +50,27 @@ pub fn load(folder: Path, file: Path?) -> Text {
 
 fn count_entries(count: Int) -> Text { count.with_noun("entry", "entries") }
 
-pub fn get(folder: Path, name: Str) -> Text {
-  var opened = index.open_to_read(folder), output = ""
+fn open_to_look(folder: Path, is_salvage: Bool) -> Index {
+  claim before index.open_to_salvage { is_salvage }
+
+  if is_salvage { index.open_to_salvage(folder) } else { index.open_to_read(folder) }
+}
+
+pub fn get(folder: Path, name: Str, is_salvage: Bool) -> Text {
+  var opened = open_to_look(folder, is_salvage), output = ""
   lines.add_line(edit output, opened.find(name) else fail Refusal.not_found(name))
   output
 }
 
-pub fn list(folder: Path) -> Text {
+pub fn list(folder: Path, is_salvage: Bool) -> Text {
   var output = ""
-  index.open_to_read(folder).each_entry(entry => lines.add_line(edit output, entry))
+  open_to_look(folder, is_salvage).each_entry(entry => lines.add_line(edit output, entry))
   output
 }
 
-pub fn rules(folder: Path) -> Text { index.open_to_read(folder).rules().table.to_text() }
+pub fn rules(folder: Path, is_salvage: Bool) -> Text {
+  open_to_look(folder, is_salvage).rules().table.to_text()
+}
 
 pub fn check(folder: Path) -> Text {
   opened = index.open_to_read(folder)

@@ -45,6 +45,15 @@ fn open(take store: Store) -> Index {
   }
 
   store.file.check_fingerprint()
+  read_catalog(store)
+}
+
+// For getting what's left out of a damaged index. Its answers may be wrong.
+pub fn open_to_salvage(folder: Path) -> Index { read_catalog(Store(pages.open_to_read(folder))) }
+
+fn read_catalog(take store: Store) -> Index {
+  claim if succeeds { identical(result.store, store) }
+
   catalog = records.load<Catalog>(store.file, catalog_page)
   main = tree.open(store, catalog.main)
   Index { repair: catalog.repair.map(saved => repair.open(store, saved)), store, main }

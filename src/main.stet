@@ -31,9 +31,10 @@ claim never uses files except [
   io.File.unlock,
 ]
 
-// No command gets at the pages without the checks that an index makes as it's opened.
-claim never uses pages.open_to_read except [index.open_to_read]
+// Only --salvage gets at the pages without the check that an index makes as it's opened.
+claim never uses pages.open_to_read except [index.open_to_read, index.open_to_salvage]
 claim never uses pages.open_to_write except [index.open_to_write]
+claim never uses index.open_to_salvage except [commands.open_to_look]
 
 // The rules are only switched by a step of the `repair` command.
 claim never uses tree.Tree.switch_rules except [repair.Repair.step]
@@ -50,9 +51,9 @@ type Command =
   | set(name: Text, value: Text)        // change an entry's value
   | rename(name: Text, new_name: Text)  // change an entry's name
   | delete(name: Text)                  // delete an entry
-  | get(name: Text)                     // print the entry whose name counts as equal to NAME
-  | list                                // print every entry, in order
-  | rules                               // print the table of weights that's in force
+  | get(name: Text, ReadOptions)        // print the entry whose name counts as equal to NAME
+  | list(ReadOptions)                   // print every entry, in order
+  | rules(ReadOptions)                  // print the table of weights that's in force
   // print what a repair would move, and the names that would count as equal
   | preview(rules: cli.File)
   | repair(rules: cli.File?, RepairOptions)  // change the rules, or with none, finish a repair
@@ -61,6 +62,10 @@ type Command =
 
 data CreateOptions {
   page_size: PageSize = 4096,  // the size of a page, in bytes
+}
+
+data ReadOptions {
+  salvage: Bool,  // read what's left of a damaged index, though the answer may be wrong
 }
 
 data RepairOptions {
@@ -93,9 +98,9 @@ fn run(folder: Path, command: Command) -> Text {
       commands.change(folder, (edit opened) => opened.rename(name_from(name), name_from(new_name)))
     }
     :delete(name) => commands.change(folder, (edit opened) => opened.delete(name_from(name)))
-    :get(name) => commands.get(folder, name_from(name))
-    :list => commands.list(folder)
-    :rules => commands.rules(folder)
+    :get(name, options) => commands.get(folder, name_from(name), options.salvage)
+    :list(options) => commands.list(folder, options.salvage)
+    :rules(options) => commands.rules(folder, options.salvage)
     :preview(rules) => commands.preview(folder, rules.path())
     :repair(rules, options) => {
       commands.run_repair(folder, rules?.path(), options.step_size, options.steps)

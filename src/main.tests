@@ -107,7 +107,8 @@ test "a damaged index is reported" with scenarios {
     var saved = saved_pages()
     saved[each(70, 127)] ^= 1
     write_file("ix/pages", saved)
-    expect run_command("ix list") == failure(4, "the index is damaged: page 1 fails its checksum")
+    expect run_command("ix list {each("", "--salvage")}")
+      == failure(4, "the index is damaged: page 1 fails its checksum")
   })
 }
 
@@ -135,6 +136,14 @@ test "an old value that has come back isn't given as an answer, or built on" wit
     expect run_command("ix {each("get a", "list", "preview new", "repair new", "rename a b")}")
       == failure(4, "the index is damaged: the pages aren't all from the same commit")
     expect saved_pages() == damaged_pages
+  })
+}
+
+test "what's left of a damaged index can be read on request" with scenarios {
+  with_old_value_back(() => {
+    expect output_of("ix list --salvage") == "a\t1\n"
+    expect output_of("ix get a --salvage") == "a\t1\n"
+    expect output_of("ix rules --salvage") == old_rules
   })
 }
 
