@@ -251,3 +251,13 @@ test "a journal from before there were fingerprints is only used with pages that
   _ = open_to_write("index")
   expect text_of(1) == "two"
 }
+
+test "a writer whose lock was removed doesn't overwrite the next writer's change" {
+  create_with(["one"])
+  var slow = open_to_write("index")
+  slow.write(1, copy "slow".bytes)
+  io.remove("index/writer.lock")
+  change_page(1, "quick")
+  slow.commit() catch _ {}
+  expect text_of(1) == "quick"
+}
