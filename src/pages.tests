@@ -261,3 +261,42 @@ test "a writer whose lock was removed doesn't overwrite the next writer's change
   slow.commit() catch _ {}
   expect text_of(1) == "quick"
 }
+
+type Turn = open | commit | commit_to_journal
+
+test "however writers overlap, a commit is made just if it has seen every earlier one" (
+  turns: List<(Bool, Turn)>,
+) {
+  create_with(["0"])
+  var writers: List<Pages?> = [none, none], commits_seen = [0, 0], commits = 0
+  for (is_first, turn) in [(true, Turn.open), (false, Turn.open)] + turns.first_items(30) {
+    who = if is_first { 0 } else { 1 }
+    if turn is :open or writers[who] is none {
+      io.remove("index/writer.lock")
+      writers[who] = open_to_write("index")
+      commits_seen[who] = commits
+      continue
+    }
+
+    var is_made = true
+    if turn is :commit_to_journal { Disk.syncs_before_failure = 2 }
+    saved = io.read("index/pages")
+    {
+      // After a failure it's dropped, which frees its locks.
+      var writer = writers[who].take() else panic("it's open")
+      writer.write(1, copy "{commits + 1}".bytes)
+      writer.commit()
+      writers[who] = writer
+    } catch e {
+      is_made = e is journal.OnlyJournaled(_)
+      Disk.syncs_before_failure = none
+      if is_made { io.open_to_write("index/pages").write_at(0, saved) }
+    }
+
+    expect is_made == (commits_seen[who] == commits)
+    if is_made { commits += 1 }
+    commits_seen[who] = commits
+    expect text_of(1) == "{commits}"
+    expect open_to_read("index").check_fingerprint() succeeds
+  }
+}
