@@ -36,6 +36,9 @@
 - If a command fails but says that "the change is safe in the journal", the change is made. Readers
   see it, and the next command that writes finishes it. After any other failure of the disk, the
   change is made whole or not at all, so look before you repeat it.
+- `writer.lock` stays in the folder, and is never stale. If it's removed while a command runs, two
+  writers can get in. The one that's overtaken commits nothing more. It exits with 1, or with 4 if
+  the pages changed as it read them, though the index is sound.
 - A repair needs room for two copies of the lifted entries. Freed pages are used again, but the file
   never shrinks.
 - A `journal` that was written for other pages is damage: every command exits with 4, and leaves both

@@ -152,6 +152,9 @@ fn main() -> u8 {
       Refusal(refusal) => report(refused, explain(refusal))
       pages.OpenError(:exists) => report(refused, "there's already an index in {folder}")
       pages.OpenError(:no_index) => report(could_not_run, "there's no index in {folder}")
+      pages.Overtaken(_) => {
+        report(refused, "another program changed the index meanwhile, so run this command again")
+      }
       lines.BadEntry(bad) => report(could_not_run, bad.message)
       commands.UnreadableLine(bad) => {
         report(could_not_run, "line {bad.line_number}: {bad.problem.message}")

@@ -18,6 +18,9 @@ pub const no_page: PageId = 0
 
 pub type OpenError = no_index | exists
 
+// The pages have changed since this writer opened them, so its commit wasn't made.
+pub data Overtaken {}
+
 const magic = "recoll01"
 const header_size = 44
 const checksum_size = 4
@@ -107,12 +110,17 @@ fn recover(folder: Path, file: io.File) -> Header {
     last is_written_for(tested, _) returned true and identical(tested, written)
   }
 
+  lock_in_turn(folder, file)
   if unfinished_commit(folder, file) is some(change) {
     // The journaled change is an earlier command's, so don't let a failure suggest otherwise.
-    commit_change(folder, file, change) catch journal.OnlyJournaled(failed) { fail failed.cause }
+    journal.commit("{folder}/journal", file, change) catch journal.OnlyJournaled(failed) {
+      fail failed.cause
+    }
   }
 
-  read_header(file)
+  header = read_header(file)
+  file.unlock()
+  header
 }
 
 fn unfinished_commit(folder: Path, file: io.File) -> journal.Change? {
@@ -149,10 +157,9 @@ fn lock_in_turn(folder: Path, file: io.File, shared: Bool = false) {
   file.lock(shared: shared)
 }
 
-fn commit_change(folder: Path, file: io.File, change: journal.Change) {
-  lock_in_turn(folder, file)
-  journal.commit("{folder}/journal", file, change)
-  file.unlock() catch cause { fail journal.OnlyJournaled { cause } }
+// A second writer gets in if someone takes `writer.lock` for a leftover, and removes it.
+fn has_changed_since(folder: Path, file: io.File, seen: Fingerprint?) -> Bool {
+  io.exists("{folder}/journal") or header_in_file(file).fingerprint != seen
 }
 
 // The journal comes first, so an empty file without one is always damage, and never a crash's
@@ -164,7 +171,7 @@ fn create_file(folder: Path, first_change: journal.Change) -> io.File {
   io.open_to_write("{folder}/pages")
 }
 
-// After a failure, the pages have to be opened again.
+// After a failure, the pages have to be dropped, which unlocks them, and opened again.
 pub fn Pages.commit(edit self) {
   require @_writer_lock is not none
 
@@ -173,7 +180,12 @@ pub fn Pages.commit(edit self) {
   @stage(0, encode_header(@header))
   change = journal.Change { old_size: @saved_size, writes: replace(edit @staged, Map()) }
   if @file is none { @file = create_file(@folder, change) }
-  commit_change(@folder, @file else panic("the file was just made"), change)
+
+  file = saved_file(@file)
+  lock_in_turn(@folder, file)
+  if @saved_size > 0 and has_changed_since(@folder, file, @header.previous) { fail Overtaken {} }
+  journal.commit("{@folder}/journal", file, change)
+  file.unlock() catch cause { fail journal.OnlyJournaled { cause } }
   @saved_size = @header.page_count * @header.page_size
 }
 

@@ -258,7 +258,8 @@ test "a writer whose lock was removed doesn't overwrite the next writer's change
   slow.write(1, copy "slow".bytes)
   io.remove("index/writer.lock")
   change_page(1, "quick")
-  slow.commit() catch _ {}
+  expect slow.commit() fails Overtaken {}
+  _ = take slow
   expect text_of(1) == "quick"
 }
 
