@@ -252,6 +252,29 @@ test "a journal from before there were fingerprints is only used with pages that
   expect text_of(1) == "two"
 }
 
+test "the first journal of a file with no fingerprint isn't used with another such file" {
+  create_with(["mine"])
+  remove_fingerprint()
+  mine = io.read("index/pages")
+  change_page(1, "other")
+  remove_fingerprint()
+  leave_first_journal(() => change_page(1, "changed"))
+  io.save("index/pages", mine)
+  expect_refused(other_pages)
+}
+
+// Makes the disk fail as soon after the start of `work` as leaves a journal.
+fn leave_first_journal<E>(work: fn() fails E) {
+  for syncs in 0..10 {
+    Disk.syncs_before_failure = syncs
+    work() catch _ {}
+    Disk.syncs_before_failure = none
+    if io.exists("index/journal") { return }
+  }
+
+  panic("the work makes a commit")
+}
+
 test "a writer whose lock was removed doesn't overwrite the next writer's change" {
   create_with(["one"])
   var slow = open_to_write("index")
