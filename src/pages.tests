@@ -263,6 +263,25 @@ test "the first journal of a file with no fingerprint isn't used with another su
   expect_refused(other_pages)
 }
 
+test "no kind of commit leaves a journal that's used with a file that differs in any page" {
+  create_with(each("x", "x two", "one x", "x x", "one two x").words().list())
+  if each(false, true) { remove_fingerprint() }
+  other = io.read("index/pages")
+  io.remove("index/pages")
+
+  if each(false, true) {
+    leave_first_journal(() => create_with(["one", "two"]))
+  } else {
+    create_with(["one", "two"])
+    if each(false, true) { remove_fingerprint() }
+    id: PageId = each(1, 2)
+    leave_first_journal(() => change_page(id, "new"))
+  }
+
+  io.save("index/pages", other)
+  expect_refused(other_pages)
+}
+
 // Makes the disk fail as soon after the start of `work` as leaves a journal.
 fn leave_first_journal<E>(work: fn() fails E) {
   for syncs in 0..10 {
