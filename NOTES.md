@@ -47,5 +47,5 @@
 - A `pages` file with no bytes is damage, and so is a missing one whose `journal` is there, unless
   that's the journal of an interrupted `create`. `create` doesn't replace a damaged index, so remove
   its folder first.
-- An index from before headers had fingerprints still works, and gets one at its next commit. A
-  journal from that time is used with any pages that are of a fitting size and show no fingerprint.
+- An index from before headers had fingerprints still works, and gets one from the next command
+  that may change it, even one that's then refused. Until then, a stale page in it isn't noticed.

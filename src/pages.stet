@@ -26,7 +26,7 @@ const header_size = 44
 const checksum_size = 4
 
 // Stands for all the pages after the header, by adding up a share from each. It's none in a header
-// from before there were fingerprints, and the next commit gives that file one.
+// from before there were fingerprints, and the next writer gives that file one.
 type Fingerprint = u64
 
 data Header {
@@ -63,6 +63,17 @@ pub fn create(folder: Path, page_size: PageSize) -> Pages {
 }
 
 pub fn open_to_write(folder: Path) -> Pages {
+  var pages = open_and_recover(folder)
+
+  // This commit writes only the header, so its journal can be matched against all the other pages.
+  if pages.header.fingerprint is none {
+    pages.commit() catch journal.OnlyJournaled(failed) { fail failed.cause }
+  }
+
+  pages
+}
+
+fn open_and_recover(folder: Path) -> Pages {
   file = io.open_to_write("{folder}/pages", create: false) catch io.Error { reason: :missing, .. } {
     refuse_lone_journal(folder)
     fail OpenError.no_index
@@ -139,10 +150,8 @@ fn is_written_for(change: journal.Change, file: io.File) -> Bool {
 
   found: Header? = header_in_file(file) catch Damaged(_) { none }
   if found is some(header) {
-    if header.fingerprint != goal.previous and header.fingerprint != goal.fingerprint {
-      return false
-    }
-
+    is_from_before = change.old_size > 0 and header.fingerprint == goal.previous
+    if not is_from_before and header.fingerprint != goal.fingerprint { return false }
     if header.fingerprint is not none { return true }
   }
 

@@ -52,7 +52,7 @@ test "after a power cut, a reader sees what the next writer recovers" {
   create_with(["old", "old"])
   if each(false, true) { remove_fingerprint() }
   Disk.garbles_torn_writes = each(false, true)
-  Disk.power_loss_after = each(0..14)
+  Disk.power_loss_after = each(0..28)
   change_both_pages() catch _ {}
   Disk.restart(each(0..10))
 
@@ -103,7 +103,7 @@ test "after a power cut in its first commit, an index is whole, or can be create
 // Commits a change that gets no further than the journal.
 fn leave_journal(id: PageId, text: Str) {
   saved = io.read("index/pages")
-  var pages = open_to_write("index")
+  var pages = open_and_recover("index")
   pages.write(id, copy text.bytes)
   Disk.syncs_before_failure = 2  // These save the journal.
   expect pages.commit() fails journal.OnlyJournaled { .. }
