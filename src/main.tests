@@ -370,6 +370,13 @@ test "whatever fails in a repair, every entry is found, and running it again lif
   })
 }
 
+test "a repair that the disk stops doesn't say that its change is made" with scenarios {
+  with_sample(() => {
+    expect not run_with_failing_pages("ix repair new").stderr.contains("the change is safe")
+    expect output_of("ix rules") == old_rules
+  })
+}
+
 test "a repair's journal isn't written over a copy of the pages that was put back" with scenarios {
   with_sample(() => {
     backup = saved_pages()
