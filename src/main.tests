@@ -204,9 +204,9 @@ test "a command that can't finish an earlier change doesn't call its own safe" w
   })
 }
 
-// The disk fails after the two syncs that save a journal.
-fn run_with_failing_pages(arguments: Str) -> CommandResult {
-  main_host().edit_disk((edit disk) => disk.syncs_before_failure = 2)
+// By default, the disk fails after the two syncs that save a journal.
+fn run_with_failing_pages(arguments: Str, syncs: Size = 2) -> CommandResult {
+  main_host().edit_disk((edit disk) => disk.syncs_before_failure = syncs)
   outcome = run_command(arguments)
   main_host().edit_disk((edit disk) => disk.syncs_before_failure = none)
   outcome
@@ -374,6 +374,21 @@ test "a repair that the disk stops doesn't say that its change is made" with sce
   with_sample(() => {
     expect not run_with_failing_pages("ix repair new").stderr.contains("the change is safe")
     expect output_of("ix rules") == old_rules
+  })
+}
+
+test "whichever sync fails, a change that's called safe leaves nothing to do" with scenarios {
+  command = each("ix repair new", "ix add b 0", "ix set a 0", "ix rename a b", "ix delete a")
+  with_sample(() => {
+    outcome = run_with_failing_pages(command, each(0..13))
+    seen = output_of("ix list") + output_of("ix status")
+    expect outcome.stderr.contains("the repair is unfinished")
+      == (outcome.stderr.contains("safe in the journal") and not seen.contains("no repair"))
+
+    if outcome.exit_code == 0 or outcome.stderr.contains("the change is safe") {
+      _ = run_command(command)
+      expect output_of("ix list") + output_of("ix status") == seen
+    }
   })
 }
 
