@@ -35,7 +35,7 @@
   once they've been renamed or deleted.
 - If a command fails but says that "the change is safe in the journal", the change is made. Readers
   see it, and the next command that writes finishes it. After any other failure of the disk, the
-  change is made whole or not at all, so look before you repeat it.
+  change, or a repair's step, is made whole or not at all, so look before you repeat it.
 - `writer.lock` stays in the folder, and is never stale. If it's removed while a command runs, two
   writers can get in. The one that's overtaken commits nothing more. It exits with 1, or with 4 if
   the pages changed as it read them, though the index is sound.

@@ -9,6 +9,7 @@ import ./nodes { Entry }
 import ./pages { PageSize }
 import ./repair { EqualNames, Progress, StepSize }
 import ./weights { Table }
+import ./journal
 
 fn read_rules(file: Path) -> Table { weights.parse(io.read(file)) }
 
@@ -115,17 +116,27 @@ pub fn run_repair(folder: Path, rules_file: Path?, step_size: StepSize, max_step
       fail NeedsDecision { output: list_groups(stop.groups), group_count: stop.groups.size }
     }
 
-    if has_begun { opened.commit() }
+    if has_begun { commit_step(edit opened) }
   }
 
   var progress = opened.progress() else return "there's nothing to repair\n", steps = 0
   while progress.phase is not :finished and max_steps != steps {
     progress = opened.repair_step(step_size)
-    opened.commit()
+    commit_step(edit opened)
     steps += 1
   }
 
   describe(progress)
+}
+
+// A step is safe in the journal, but it wasn't the repair's last.
+pub data RepairStopped { cause: io.Error }
+
+fn commit_step(edit opened: Index) {
+  opened.commit() catch journal.OnlyJournaled(failed) {
+    if opened.progress() is none { fail failed }
+    fail RepairStopped { cause: failed.cause }
+  }
 }
 
 fn describe(progress: Progress) -> Text {

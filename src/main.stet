@@ -168,6 +168,10 @@ fn main() -> u8 {
       journal.OnlyJournaled(failed) => {
         report(could_not_run, "{failed.cause}, but the change is safe in the journal")
       }
+      commands.RepairStopped(failed) => report(
+        could_not_run,
+        "{failed.cause}: this step is safe in the journal, but the repair is unfinished, so run it again",
+      )
       Damaged(damage) => report(damaged, "{damage}")
     }
   }
