@@ -24,6 +24,10 @@ test "each mistake is reported with its line" {
     == BadLine { line_number: 1, mistake: :bad_weight }
 }
 
+test "a table whose lines end in a lone CR isn't read as one comment" {
+  expect mistake_in("# Backward\rb 1\ra 2\r")?.line_number == 1
+}
+
 test "an escape has to be a whole code point" {
   expect mistake_in("{each(`\n`, `\u{20`, `\u{}`, `\u{d800}`, `\u{100000000}`)} 1")
     == BadLine { line_number: 1, mistake: :bad_escape }
