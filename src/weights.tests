@@ -28,6 +28,28 @@ test "a table whose lines end in a lone CR isn't read as one comment" {
   expect mistake_in("# Backward\rb 1\ra 2\r")?.line_number == 1
 }
 
+table LineEnd | text: Str {
+  lf          | "\n"
+  cr_lf       | "\r\n"
+  cr_cr_lf    | "\r\r\n"
+  cr          | "\r"
+}
+
+// Digits make letters that could also pass for weights.
+test "however its lines end, a table is read whole or refused" (rows: List<(Bool, LineEnd)>) {
+  var plain = "", text = ""
+  for at, (has_comment, end) in rows {
+    plain.add("{at} 1\n")
+    text.add("{at} 1{if has_comment { " # note" } else { "" }}{end.text}")
+  }
+
+  if mistake_in(text) is none {
+    expect parse(text).to_text() == plain
+  } else {
+    expect rows.any(((_, end)) => end is :cr)
+  }
+}
+
 test "an escape has to be a whole code point" {
   expect mistake_in("{each(`\n`, `\u{20`, `\u{}`, `\u{d800}`, `\u{100000000}`)} 1")
     == BadLine { line_number: 1, mistake: :bad_escape }
