@@ -26,6 +26,7 @@
 - Names aren't normalized. If `å` may be spelled as `a` and a combining ring, list both spellings.
 - `load` reads a line with no tab as a name with an empty value. It drops a byte-order mark at the
   start of its input, and refuses a blank line.
+- A line of rules ends with LF or CR LF. A CR with more text after it is refused.
 - During a repair, `get`, `list` and `rules` go by the old rules until reinserting starts, and then
   by the new ones. An entry's own spelling always finds it.
 - An unfinished repair can't be canceled, given other rules or previewed. Finish it, and then repair

@@ -21,6 +21,7 @@ pub Table is Bytes { is_saved = true }
 
 pub table Mistake | message: Str {
   not_utf8        | "it isn't UTF-8"
+  lone_cr         | "a line has to end with LF or CR LF, and not a lone CR"
   bad_escape      | "a backslash has to start a code point, as in \\u\{20}"
   no_weight       | "expected a letter and then its weight"
   bad_weight      | "a weight is whole numbers below 2^63 with dots between them, as in 12.1.2"
@@ -51,6 +52,7 @@ pub fn parse(text: [u8]) -> Table {
 // Returns none for a line that's blank, or only a comment.
 fn parse_line(line: [u8]) -> (Text, List<Weight>)? {
   text = line.utf8() else fail Mistake.not_utf8
+  if text.trim_end().has('\r') { fail Mistake.lone_cr }
   words = text.cut('#').0.words().list()
   letter = try words.first()
   if words.size == 1 { fail Mistake.no_weight }
