@@ -353,6 +353,16 @@ test "equal names stop a repair until they've been decided" with scenarios {
   })
 }
 
+test "equal names that can't be typed can still be decided" with scenarios {
+  with_sample(() => {
+    _ = output_of("ix load", "a-b\u{0}\t1\nab\u{0}\t2\n")
+    expect run_command("ix repair new").exit_code == 3
+    _ = output_of("ix delete - --stdin", "a-b\u{0}\n")
+    _ = output_of("ix repair new")
+    expect output_of("ix get - --stdin", "ab\u{0}") == "ab\u{0}\t2\n"
+  })
+}
+
 test "whatever fails in a repair, every entry is found, and running it again lifts no more"
     with scenarios {
   with_sample(() => {
