@@ -65,6 +65,23 @@ test "a file of entries is loaded, and can be changed by exact names" with scena
   })
 }
 
+test "any name that can be loaded can be found, changed and deleted" (name: Text) with scenarios {
+  with_index(() => {
+    if name.has('\t') or name.has('\n') { return }  // `load` would end the name there.
+
+    // The first line keeps a byte-order mark in the name from being dropped.
+    if run_command("ix load", input: "hhh\t0\n{name}\t1\n").exit_code != 0 { return }
+
+    _ = output_of("ix set - 2 --stdin", name)
+    expect output_of("ix get - --stdin", "{name}\r\n") == "{name}\t2\n"
+    for change in ["delete -", "add - 3", "rename - hhhh"] {
+      _ = output_of("ix {change} --stdin", "{name}\n")
+    }
+
+    expect output_of("ix list") == "hhh\t0\nhhhh\t3\n"
+  })
+}
+
 test "one bad line stops a whole load" with scenarios {
   with_index(() => {
     expect run_command("ix load", input: "a\nb\nA\n")
