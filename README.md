@@ -25,7 +25,8 @@ Build it with `stet build -o tmp/recollate`, and put that program on your PATH.
 
 ## Commands
 Each is `recollate INDEX COMMAND`, where INDEX is a folder. Put `--` before a name that starts with
-a dash.
+a dash. If a NAME has a zero byte or is too long for a command line, write `-` in its place, add
+`--stdin`, and give it on standard input.
 
 | Command | What it does |
 |-|-|

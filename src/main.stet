@@ -41,7 +41,11 @@ claim never uses tree.Tree.switch_rules except [repair.Repair.step]
 claim never uses repair.Repair.step except [commands.run_repair]
 
 // Keeps an index of unique names in the folder INDEX, and repairs it when its sorting rules change.
-data Options { folder: cli.File, command: Command }
+data Options {
+  folder: cli.File,
+  stdin: Bool,  // read a NAME that's given as - from standard input
+  command: Command,
+}
 
 type Command =
   | create(rules: cli.File, CreateOptions)  // make an index that's sorted by a table of weights
@@ -80,25 +84,42 @@ const could_not_run: u8 = 2
 const needs_decision: u8 = 3
 const damaged: u8 = 4
 
-fn name_from(argument: Str) -> Text { lines.parse_name(system.raw_name_bytes(argument)) }
+// A command line can't hold a name that has a zero byte, or a very long one.
+fn name_from(argument: Str, uses_stdin: Bool = false) -> Text {
+  if not (uses_stdin and argument == "-") {
+    return lines.parse_name(system.raw_name_bytes(argument))
+  }
 
-fn entry_from(name: Str, value: Str) -> Entry {
-  lines.parse_entry(system.raw_name_bytes(name), system.raw_name_bytes(value))
+  input = io.read_stdin()
+  lines.parse_name(input.strip_suffix("\r\n") else input.strip_suffix("\n") else input)
 }
 
-fn run(folder: Path, command: Command) -> Text {
+fn entry_from(name: Str, value: Str, uses_stdin: Bool) -> Entry {
+  lines.parse_entry(name_from(name, uses_stdin), system.raw_name_bytes(value))
+}
+
+// A name may come slowly, so it's read before other writers are kept out.
+fn run(folder: Path, command: Command, uses_stdin: Bool) -> Text {
   match command {
     :create(rules, options) => commands.create(folder, rules.path(), options.page_size)
-    :add(name, value) =>
-      commands.change(folder, (edit opened) => opened.add(entry_from(name, value)))
-    :load(file) => commands.load(folder, file?.path())
-    :set(name, value) =>
-      commands.change(folder, (edit opened) => opened.set(entry_from(name, value)))
-    :rename(name, new_name) => {
-      commands.change(folder, (edit opened) => opened.rename(name_from(name), name_from(new_name)))
+    :add(name, value) => {
+      entry = entry_from(name, value, uses_stdin)
+      commands.change(folder, (edit opened) => opened.add(entry))
     }
-    :delete(name) => commands.change(folder, (edit opened) => opened.delete(name_from(name)))
-    :get(name, options) => commands.get(folder, name_from(name), options.salvage)
+    :load(file) => commands.load(folder, file?.path())
+    :set(name, value) => {
+      entry = entry_from(name, value, uses_stdin)
+      commands.change(folder, (edit opened) => opened.set(entry))
+    }
+    :rename(argument, new_name) => {
+      name = name_from(argument, uses_stdin)
+      commands.change(folder, (edit opened) => opened.rename(name, name_from(new_name)))
+    }
+    :delete(argument) => {
+      name = name_from(argument, uses_stdin)
+      commands.change(folder, (edit opened) => opened.delete(name))
+    }
+    :get(name, options) => commands.get(folder, name_from(name, uses_stdin), options.salvage)
     :list(options) => commands.list(folder, options.salvage)
     :rules(options) => commands.rules(folder, options.salvage)
     :preview(rules) => commands.preview(folder, rules.path())
@@ -147,7 +168,7 @@ fn ask_for_decision(stop: commands.NeedsDecision) -> u8 {
 fn main() -> u8 {
   options = cli.read<Options>("recollate") catch e { return cli.report(e) }
   folder = json.quote(options.folder.text())
-  output = run(options.folder.path(), options.command) catch e {
+  output = run(options.folder.path(), options.command, options.stdin) catch e {
     return match e {
       Refusal(refusal) => report(refused, explain(refusal))
       pages.OpenError(:exists) => report(refused, "there's already an index in {folder}")

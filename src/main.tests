@@ -82,6 +82,17 @@ test "any name that can be loaded can be found, changed and deleted" (name: Text
   })
 }
 
+test "standard input is only read for a dash with --stdin, and has to be one name" with scenarios {
+  with_index(() => {
+    _ = output_of("ix add - 1", "b")
+    _ = output_of("ix add a 2 --stdin", "b")
+    expect output_of("ix list") == "-\t1\na\t2\n"
+    expect run_command("ix delete - --stdin") == failure(2, "a name can't be empty")
+    expect run_command("ix delete - --stdin", input: "a\nb\n")
+      == failure(2, "a name can't have a tab or a line break")
+  })
+}
+
 test "one bad line stops a whole load" with scenarios {
   with_index(() => {
     expect run_command("ix load", input: "a\nb\nA\n")

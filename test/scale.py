@@ -76,6 +76,8 @@ def names_larger_than_a_page():
     load("long", names)
     run("long", "repair", "ch", "--step-size", "7")
     expect_repaired("long", names, ch_last)
+    longest = max(names, key=len)
+    assert run("long", "get", "-", "--stdin", input=longest) == as_lines([longest])
 
 
 def more_pages_than_the_cache_keeps():
