@@ -79,20 +79,23 @@ which took up to 280 MB. Every command first reads through the file for damage, 
 - It's made from each name's key under the new rules.
 - The entries that it keeps are in order, and no other choice would lift out fewer.
 - Its groups of equal names include every pair with equal keys, and only such names, each once.
-- The moves for a preview are the entries that it lifts, with their old and new positions.
+- The moves for a preview are the entries that it lifts, with their old and new positions and the
+  name that each will follow. A preview only succeeds if it found no equal names.
 - A repair doesn't begin if two of the names have the same key under the new rules.
 
 **Proved** about files:
 - Only a commit, or finishing one after a crash, changes what a file holds. It saves its journal
-  before it touches the pages, and removes it only after it has synced them.
-- A preview writes nothing.
+  before it touches the pages, and removes it only after it has synced them. It writes only bytes
+  that the journal has for that place, and takes an exclusive lock before it does.
+- A preview writes to no file.
 
 **Checked as it runs:**
 - Each page's and journal's checksum, as it's read.
 - That a leftover journal was written for these pages, by a fingerprint of them in the header. It's
   proved that such a journal is only written to the pages after that check has passed.
-- The whole tree's order under the new rules, at the switch to them. It's proved that the step fails
-  unless the tree that it leaves has passed that check, and that a failed step isn't committed.
+- The whole tree's order under the new rules, at the switch to them. It's proved that a step only
+  switches to the repair's new rules, that it then fails unless the tree that it leaves has passed
+  that check, and that a failed step isn't committed.
 - That the pages add up to the fingerprint, which catches a page that was swapped for its own older
   version, or a journal that was removed with its commit half made. It's proved that an index is only
   opened after that check has passed, except by `--salvage`. Nothing can tell that the whole index

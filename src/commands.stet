@@ -4,12 +4,13 @@ import io
 import json
 import ./collation { Rules }
 import ./index { Index, Refusal }
+import ./journal
 import ./lines
 import ./nodes { Entry }
 import ./pages { PageSize }
 import ./repair { EqualNames, Progress, StepSize }
+import ./survey
 import ./weights { Table }
-import ./journal
 
 fn read_rules(file: Path) -> Table { weights.parse(io.read(file)) }
 
@@ -88,6 +89,9 @@ fn list_groups(groups: [List<Text>]) -> Text {
 
 pub fn preview(folder: Path, rules_file: Path) -> Text {
   claim never uses files except [files.read, io.lock, io.File.lock]
+  claim if succeeds {
+    last survey.Survey.equal_names returned found and found.is_empty()
+  }
 
   new_rules = Rules(read_rules(rules_file))
   survey = index.open_to_read(folder).survey(new_rules)

@@ -30,7 +30,15 @@ pub fn commit(journal: Path, file: io.File, change: Change) {
   claim before io.File.write_at { io.save returned _ }
   claim before io.remove { io.File.sync returned _ }
   claim before io.File.write_at { io.File.sync never called }
+  claim before io.File.resize { io.File.write_at never called and io.File.sync never called }
   claim if succeeds { io.File.sync returned _ }
+
+  // The file only gets bytes that the journal has for that place.
+  claim before io.File.write_at(_, at, written) {
+    last save(_, saved) returned _
+      and saved.writes.get(at) is some(journaled)
+      and journaled == written
+  }
 
   save(journal, change)
   {

@@ -121,6 +121,8 @@ fn recover(folder: Path, file: io.File) -> Header {
     last is_written_for(tested, _) returned true and identical(tested, written)
   }
 
+  claim before journal.commit { has_file_to_itself() }
+
   lock_in_turn(folder, file)
   if unfinished_commit(folder, file) is some(change) {
     // The journaled change is an earlier command's, so don't let a failure suggest otherwise.
@@ -166,6 +168,10 @@ fn lock_in_turn(folder: Path, file: io.File, shared: Bool = false) {
   file.lock(shared: shared)
 }
 
+spec fn has_file_to_itself() -> Bool {
+  (last io.File.lock(_, _, is_shared) returned _ and not is_shared) and io.File.unlock never called
+}
+
 // A second writer gets in if someone takes `writer.lock` for a leftover, and removes it.
 fn has_changed_since(folder: Path, file: io.File, seen: Fingerprint?) -> Bool {
   io.exists("{folder}/journal") or header_in_file(file).fingerprint != seen
@@ -183,6 +189,7 @@ fn create_file(folder: Path, first_change: journal.Change) -> io.File {
 // After a failure, the pages have to be dropped, which unlocks them, and opened again.
 pub fn Pages.commit(edit self) {
   require @_writer_lock is not none
+  claim before journal.commit { has_file_to_itself() }
 
   @header.previous = @header.fingerprint
   @header.fingerprint = @next_fingerprint()

@@ -79,6 +79,9 @@ pub fn Repair.step(edit self, edit store: Store, edit main: Tree, size: StepSize
     }
   }
 
+  // It switches to the rules that the repair was begun with.
+  claim before tree.Tree.switch_rules(_, _, rules) { rules.table == old @held.by_new.rules.table }
+
   var to_do = @to_do.take() else last_first(@work_left(store, main))
   for _ in 0..size {
     name = to_do.pop() else break

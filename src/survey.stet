@@ -38,6 +38,9 @@ pub fn Survey.moves(self) -> List<Move> {
   claim result.map(move => move.name) == @names_to_lift()
   claim every move in result { @names.get(move.from - 1) == move.name }
   claim every move in result { plan.new_order(@keys).get(move.to - 1) == move.from - 1 }
+  claim every move in result {
+    move.after == plan.new_order(@keys).get(move.to - 2).map(at => @names[at])
+  }
 
   order = plan.new_order(@keys)
   var new_position = List.filled(order.size, 0)
