@@ -8,6 +8,15 @@
   anything. A person renames or deletes entries, or chooses other rules, and runs it again.
 - **Are there indexes whose names needn't be unique?** The spec only speaks of unique names, so
   every index is unique.
+- **Is it worth reading the whole file for each command?** Rule 7 needs it, to notice a page that's
+  sound but out of date. So even a `get` takes longer as the index grows. The alternative is a new
+  format, with a tree of checksums.
+- **Should a repair be cancelable?** It isn't, so one that fills the disk keeps the index read-only
+  until there's more room.
+- **Do journals from earlier versions still matter?** One from before fingerprints is used with any
+  pages of a fitting size that show none. One that gave an index its fingerprint along with a change
+  is only matched by the pages that it doesn't write. Either can overwrite another early index that's
+  put in its folder. Refusing them would instead strand an index that such a version left half made.
 
 ## Rules that must always hold
 1. I can find every entry, with its value, at any point of a repair.

@@ -98,11 +98,12 @@ which took up to 280 MB. Every command first reads through the file for damage, 
   that check, and that a failed step isn't committed.
 - That the pages add up to the fingerprint, which catches a page that was swapped for its own older
   version, or a journal that was removed with its commit half made. It's proved that an index is only
-  opened after that check has passed, except by `--salvage`. Nothing can tell that the whole index
+  opened after that check has passed, except to salvage it. Nothing can tell that the whole index
   went back to an earlier commit.
 
 **Only tested:**
 - That those checks catch what they should, and pass a sound index.
+- That only `--salvage` asks to salvage an index, and that a writer notices if it's been overtaken.
 - Reading rules, printing results, and that whole names sort as a slow model says.
 - The tree, adding, changing and deleting entries, and that a repair carries out its plan, even when
   it's resumed. On generated rules, each entry is looked up after every step, and the moves are
