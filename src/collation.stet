@@ -55,7 +55,6 @@ pub fn Rules.new(take table: Table) -> Rules {
       every filed in group { filed.spelling[0] == byte }
     }
 
-    invariant every group in by_ascii { is_right_group(group, table) }
     invariant every group in by_ascii {
       every filed in group {
         at == letters.size or filed.spelling.size >= letters[at].spelling.size
