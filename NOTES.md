@@ -46,6 +46,7 @@
 - If a command fails but says that "the change is safe in the journal", the change is made. Readers
   see it, and the next command that writes finishes it. After any other failure of the disk, the
   change, or a repair's step, is made whole or not at all, so look before you repeat it.
+- A command waits for another without a limit, and says so on standard error after 10 seconds.
 - `writer.lock` stays in the folder, and is never stale. If it's removed while a command runs, two
   writers can get in. The one that's overtaken commits nothing more. It exits with 1, or with 4 if
   the pages changed as it read them, though the index is sound.

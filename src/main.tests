@@ -16,10 +16,12 @@ fn with_index(scene: fn()) {
   })
 }
 
-// Runs a command that has to succeed.
+// Runs a command that has to succeed. It may say that it has waited long for another one.
 fn output_of(arguments: Str, input: Str = "") -> Text {
   outcome = run_command(arguments, input: input)
-  expect (outcome.exit_code, outcome.stderr) == (0, "")
+  complaints =
+    outcome.stderr.lines().filter(line => not line.starts_with("waiting for the lock on "))
+  expect complaints == [] and outcome.exit_code == 0
   outcome.stdout
 }
 
