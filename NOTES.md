@@ -1,22 +1,7 @@
 # Notes
 
 ## Open questions about the spec
-- **May entries change during a repair?** The spec only asks that they can be found. "The smallest
-  possible" has a clear meaning only for a fixed set of entries, so a change waits for a running
-  repair, and is refused while one is paused or was killed.
-- **What is the "decision" about names that become equal?** Here the repair stops before it changes
-  anything. A person renames or deletes entries, or chooses other rules, and runs it again.
-- **Are there indexes whose names needn't be unique?** The spec only speaks of unique names, so
-  every index is unique.
-- **Is it worth reading the whole file for each command?** Rule 7 needs it, to notice a page that's
-  sound but out of date. So even a `get` takes longer as the index grows. The alternative is a new
-  format, with a tree of checksums.
-- **Should a repair be cancelable?** It isn't, so one that fills the disk keeps the index read-only
-  until there's more room.
-- **Do journals from earlier versions still matter?** One from before fingerprints is used with any
-  pages of a fitting size that show none. One that gave an index its fingerprint along with a change
-  is only matched by the pages that it doesn't write. Either can overwrite another early index that's
-  put in its folder. Refusing them would instead strand an index that such a version left half made.
+None.
 
 ## Rules that must always hold
 1. I can find every entry, with its value, at any point of a repair.
@@ -25,11 +10,23 @@
 3. A repair lifts out as few entries as possible, however often it's interrupted.
 4. Names that would count as equal stop the repair, and I'm told all of them. No entry is ever
    merged with another, or overwritten by one.
-5. When a repair ends, the index has the same entries, in the order of the new rules.
-6. A preview changes nothing, and shows the moves that the repair then makes.
+5. When a repair ends, the index has the same entries, apart from its sheet's decisions, in the order
+   of the new rules.
+6. A preview changes nothing, and shows the moves that the repair then makes, with the same sheet or
+   with none.
 7. A damaged file is reported, and never gives me a wrong answer unless I ask for `--salvage`.
+8. A repair never deletes or renames an entry unless a line of its sheet says so, with that entry's
+   exact name and its value at that moment.
+9. Whatever stops a repair with a sheet, either no decision is made and the repair hasn't begun, or
+   all are made and it has.
 
 ## Other rules that a user would notice
+- Every index is unique: no two of its names count as equal.
+- A decision about equal names is a person's rename or delete, by command or by sheet, or a choice of
+  other rules.
+- Entries don't change once a repair has begun. A change waits for a running repair, and is refused
+  while one is paused or was killed.
+- Each command checks the whole file, so even a `get` takes longer as the index grows.
 - A name is UTF-8, isn't empty, and has no tab or line break. A value is UTF-8 with no line break.
   Neither has a limit on its size, and `get` and `list` print them without escapes.
 - Names aren't normalized. If `å` may be spelled as `a` and a combining ring, list both spellings.
@@ -39,10 +36,20 @@
 - During a repair, `get`, `list` and `rules` go by the old rules until reinserting starts, and then
   by the new ones. An entry's own spelling always finds it.
 - An unfinished repair can't be canceled, given other rules or previewed. Finish it, and then repair
-  back. For that, save what `rules` prints before you begin.
+  back. For that, save what `rules` prints before you begin. One that fills the disk keeps the index
+  read-only until there's more room.
 - A repair to the rules that are already in force does nothing, and succeeds.
 - While names are equal, a preview counts them as in order with each other. The moves may differ
   once they've been renamed or deleted.
+- A sheet's line needs all four tabs, even if VALUE is empty. A NAME or a VALUE that no entry could
+  have makes it malformed. GROUP may be anything, or empty.
+- An empty sheet decides nothing, and is the only one that fits the rules that are already in force.
+  Like any other, it's refused during an unfinished repair.
+- A `rename` whose NEW is its own NAME is allowed, and is counted as renamed.
+- If a whole group is deleted, or two NEWs are equal, all of those lines are at fault, so the
+  earliest is reported.
+- Decisions are made in the order of their lines, as `delete` and `rename` would make them. A NEW
+  that's still taken waits until the end. That order can only affect the count of branch keys.
 - If a command fails but says that "the change is safe in the journal", the change is made. Readers
   see it, and the next command that writes finishes it. After any other failure of the disk, the
   change, or a repair's step, is made whole or not at all, so look before you repeat it.
@@ -60,3 +67,6 @@
   its folder first.
 - An index from before headers had fingerprints still works, and gets one from the next command
   that may change it, even one that's then refused. Until then, a stale page in it isn't noticed.
+- Earlier versions' journals are still used. One from before fingerprints fits any pages of a fitting
+  size that show none. One that gave an index its fingerprint along with a change is only matched by
+  the pages that it doesn't write. Either can overwrite another early index that's put in its folder.
