@@ -34,6 +34,7 @@ a dash. If a NAME has a zero byte or is too long for a command line, write `-` i
 | `add NAME VALUE`, `load [FILE]` | Adds an entry, or all or none of the lines `NAME<tab>VALUE` |
 | `set NAME VALUE`, `rename NAME NEW`, `delete NAME` | Changes the entry with exactly that name |
 | `get NAME`, `list` | Prints the entry whose name counts as equal to NAME, or all of them in order |
+| `equals RULES` | Prints a sheet of the entries whose names would be equal |
 | `preview RULES` | Prints the moves that a repair would make, and the names that would be equal |
 | `repair [RULES] [--step-size N] [--steps N]` | Changes the rules, or with none, finishes a repair that was paused or killed. `--steps` pauses it |
 | `status`, `rules`, `check` | Prints how far a repair has come, prints the rules in force, or looks for damage |

@@ -9,6 +9,7 @@ import ./lines
 import ./nodes { Entry }
 import ./pages { PageSize }
 import ./repair { EqualNames, Progress, StepSize }
+import ./sheet
 import ./survey
 import ./weights { Table }
 
@@ -85,6 +86,16 @@ pub data NeedsDecision { output: Text, group_count: Int }
 
 fn list_groups(groups: [List<Text>]) -> Text {
   groups.map(names => "equal {names.map(name => json.quote(name)).join(" ")}\n").join("")
+}
+
+pub fn equals(folder: Path, rules_file: Path) -> Text {
+  claim never uses files except [files.read, io.lock, io.File.lock]
+
+  new_rules = Rules(read_rules(rules_file))
+  var opened = index.open_to_read(folder)
+  groups = opened.equal_entries(new_rules)
+  if groups.is_empty() { return "" }
+  fail NeedsDecision { output: sheet.write(groups), group_count: groups.size }
 }
 
 pub fn preview(folder: Path, rules_file: Path) -> Text {

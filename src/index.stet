@@ -142,6 +142,12 @@ pub fn Index.survey(self, new_rules: Rules) -> Survey {
   survey.of(@store, @main, new_rules)
 }
 
+// Returns each group of entries whose names would count as equal.
+pub fn Index.equal_entries(edit self, new_rules: Rules) -> List<List<Entry>> {
+  groups = @survey(new_rules).equal_names()
+  groups.map(names => names.map(name => @find(name) else fail tree.misplaced(name)))
+}
+
 // Begins a repair, unless the index has these rules or is on its way to them. Returns whether it
 // did.
 pub fn Index.begin_repair(edit self, take table: Table) -> Bool {

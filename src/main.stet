@@ -58,6 +58,8 @@ type Command =
   | get(name: Text, ReadOptions)        // print the entry whose name counts as equal to NAME
   | list(ReadOptions)                   // print every entry, in order
   | rules(ReadOptions)                  // print the table of weights that's in force
+  // print a sheet of the entries whose names would count as equal
+  | equals(rules: cli.File)
   // print what a repair would move, and the names that would count as equal
   | preview(rules: cli.File)
   | repair(rules: cli.File?, RepairOptions)  // change the rules, or with none, finish a repair
@@ -122,6 +124,7 @@ fn run(folder: Path, command: Command, uses_stdin: Bool) -> Text {
     :get(name, options) => commands.get(folder, name_from(name, uses_stdin), options.salvage)
     :list(options) => commands.list(folder, options.salvage)
     :rules(options) => commands.rules(folder, options.salvage)
+    :equals(rules) => commands.equals(folder, rules.path())
     :preview(rules) => commands.preview(folder, rules.path())
     :repair(rules, options) => {
       commands.run_repair(folder, rules?.path(), options.step_size, options.steps)

@@ -163,7 +163,8 @@ test "an old value that has come back isn't given as an answer, or built on" wit
   with_old_value_back(() => {
     damaged_pages = saved_pages()
     write_file("new", new_rules)
-    expect run_command("ix {each("get a", "list", "preview new", "repair new", "rename a b")}")
+    command = each("get a", "list", "equals new", "preview new", "repair new", "rename a b")
+    expect run_command("ix {command}")
       == failure(4, "the index is damaged: the pages aren't all from the same commit")
     expect saved_pages() == damaged_pages
   })
@@ -356,7 +357,7 @@ test "a repair can be paused in each phase, and holds off changes until it's fin
       expect output_of("ix repair {arguments} --step-size 1") == progress
       expect output_of("ix status") == "9 entries\n{progress}"
       expect_every_entry_found()
-      for command in ["add b 0", "repair old", "preview new"] {
+      for command in ["add b 0", "repair old", "preview new", "equals new"] {
         expect run_command("ix {command}")
           == failure(1, "a repair is unfinished: run `repair` with no rules to finish it")
       }
@@ -480,5 +481,29 @@ test "a name that's added beside a repair can't slip past its search for equal n
   with_sample(() => {
     (first, second) = each(("ix repair new", "ix add b-a 0"), ("ix add b-a 0", "ix repair new"))
     check_concurrent(first, second, reads: ["ix list", "ix status", "ix check"])
+  })
+}
+
+// The rules in `new` make two groups: "-c", "c" and "c-", and then "a-b" and "ab".
+fn with_equal_names(scene: fn()) {
+  with_index(() => {
+    write_file("new", "- 0\na 2\nb 3\nc 1\n")
+    _ = output_of("ix load", "a-b\t1\nab\t2\tx\nb\t3\n-c\t4\nc\t5\nc-\t\n")
+    scene()
+  })
+}
+
+test "a sheet has each equal name with its value, and writing it changes nothing" with scenarios {
+  with_equal_names(() => {
+    saved = saved_pages()
+    expect run_command("ix equals new") == CommandResult {
+      exit_code: 3,
+      stdout: "1\tkeep\t-c\t\t4\n1\tkeep\tc\t\t5\n1\tkeep\tc-\t\t\n"
+        + "2\tkeep\ta-b\t\t1\n2\tkeep\tab\t\t2\tx\n",
+      stderr: decision_message,
+    }
+
+    expect output_of("ix equals old") == ""
+    expect saved_pages() == saved
   })
 }
