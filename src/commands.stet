@@ -3,7 +3,7 @@
 import io
 import json
 import ./collation { Rules }
-import ./index { Index, Refusal }
+import ./index { Index, Refusal, RefusedLine }
 import ./journal
 import ./lines
 import ./nodes { Entry }
@@ -29,7 +29,6 @@ pub fn change<E>(folder: Path, make: fn(edit Index) fails E) -> Text {
 }
 
 pub data UnreadableLine { line_number: Int, problem: lines.BadEntry }
-pub data RefusedLine { line_number: Int, refusal: Refusal }
 
 pub fn load(folder: Path, file: Path?) -> Text {
   // The input may come slowly, so it's all read before other writers are kept out.

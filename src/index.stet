@@ -25,6 +25,12 @@ pub type Refusal =
   | spelled_otherwise(name: Text, stored: Text)
   | taken(name: Text, by: Text)
   | repair_unfinished
+  | other_value(name: Text)
+  | in_no_group(name: Text)
+  | empties_group(name: Text)
+  | given_twice(new_name: Text, also_to: Text)
+
+pub data RefusedLine { line_number: Int, refusal: Refusal }
 
 pub fn create(folder: Path, take table: Table, page_size: PageSize) -> Index {
   var store = Store(pages.create(folder, page_size))
@@ -110,7 +116,7 @@ pub fn Index.add(edit self, entry: Entry) {
 
 // A change names its entry exactly. Otherwise deleting one of two names that a repair has made
 // equal, and then running that command again, would delete the other too.
-fn Index.entry_named(edit self, name: Str) -> Entry {
+pub fn Index.entry_named(edit self, name: Str) -> Entry {
   @refuse_during_repair()
   entry = @find(name) else fail Refusal.not_found(name)
   if entry.name != name { fail Refusal.spelled_otherwise(name, entry.name) }

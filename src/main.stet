@@ -143,6 +143,12 @@ fn explain(refusal: Refusal) -> Text {
     :repair_unfinished => "a repair is unfinished: run `repair` with no rules to finish it"
     :taken(name, by) if name == by => "an entry is already named {json.quote(name)}"
     :taken(name, by) => "{json.quote(name)} counts as equal to {json.quote(by)}, which is taken"
+    :other_value(name) => "{json.quote(name)} has another value than the sheet says"
+    :in_no_group(name) => "no other name would count as equal to {json.quote(name)}"
+    :empties_group(name) => "{json.quote(name)} and all the others in its group would be deleted"
+    :given_twice(new_name, also_to) => {
+      "{json.quote(new_name)} counts as equal to the new name for {json.quote(also_to)}"
+    }
   }
 }
 
@@ -183,7 +189,7 @@ fn main() -> u8 {
       commands.UnreadableLine(bad) => {
         report(could_not_run, "line {bad.line_number}: {bad.problem.message}")
       }
-      commands.RefusedLine(bad) => report(refused, "line {bad.line_number}: {explain(bad.refusal)}")
+      index.RefusedLine(bad) => report(refused, "line {bad.line_number}: {explain(bad.refusal)}")
       commands.NeedsDecision(stop) => ask_for_decision(stop)
       weights.BadLine(bad) => {
         report(could_not_run, "line {bad.line_number} of the rules: {bad.mistake.message}")

@@ -1,0 +1,80 @@
+// Checks a sheet against an index, and then deletes and renames what it says to.
+import ./collation { Rules }
+import ./index { Index, Refusal, RefusedLine }
+import ./nodes { Entry }
+import ./sheet { Decision }
+
+// It's the caller that commits, so a preview can try the decisions on an index that it only reads.
+pub fn make(edit opened: Index, decisions: [Decision], new_rules: Rules) {
+  groups = opened.survey(new_rules).equal_names()
+  refuse_out_of_date(edit opened, decisions, groups)
+  refuse_emptied_group(decisions, groups)
+  refuse_taken_name(edit opened, decisions)
+  carry_out(edit opened, decisions)
+}
+
+fn refused(at: Int, take refusal: Refusal) -> RefusedLine {
+  RefusedLine { line_number: at + 1, refusal }
+}
+
+fn refuse_out_of_date(edit opened: Index, decisions: [Decision], groups: [List<Text>]) {
+  grouped = Set.of(groups.flat_map(group => copy group))
+  for at, decision in decisions {
+    name = decision.entry.name
+    stored = opened.entry_named(name) catch Refusal(refusal) { fail refused(at, refusal) }
+    if stored != decision.entry { fail refused(at, :other_value(name)) }
+    if not grouped.has(name) { fail refused(at, :in_no_group(name)) }
+  }
+}
+
+fn refuse_emptied_group(decisions: [Decision], groups: [List<Text>]) {
+  deleted = names_of(decisions.filter(decision => decision.action is :delete))
+  emptied = groups.filter(group => group.all(name => deleted.has(name)))
+  lost = Set.of(emptied.flat_map(group => copy group))
+  if decisions.find_where(decision => lost.has(decision.entry.name)) is some(at) {
+    fail refused(at, :empties_group(decisions[at].entry.name))
+  }
+}
+
+fn names_of(decisions: [Decision]) -> Set<Text> {
+  Set.of(decisions.map(decision => copy decision.entry.name))
+}
+
+data Rename { at: Int, new_name: Text }
+
+fn refuse_taken_name(edit opened: Index, decisions: [Decision]) {
+  given_up = names_of(decisions.filter(decision => decision.action is not :keep))
+  var renames = List<Rename>()
+  for at, decision in decisions {
+    if decision.action is :rename(new_name) { renames.push(Rename { at, new_name }) }
+  }
+
+  by_key = renames.group_by(rename => opened.rules().key(rename.new_name))
+  for rename in renames {
+    if opened.find(rename.new_name) is some(holder) and not given_up.has(holder.name) {
+      fail refused(rename.at, :taken(rename.new_name, holder.name))
+    }
+
+    alike = by_key.get(opened.rules().key(rename.new_name)) else panic("each rename was grouped")
+    if alike.first_where(other => other.at != rename.at) is some(rival) {
+      fail refused(rename.at, :given_twice(rename.new_name, decisions[rival.at].entry.name))
+    }
+  }
+}
+
+fn carry_out(edit opened: Index, decisions: [Decision]) {
+  // A renamed entry only waits if a later line has yet to free its name. So wherever single
+  // commands could make these decisions, they'd leave the same tree, with the same branch keys to
+  // replace.
+  var waiting = List<Entry>()
+  for decision in decisions {
+    if decision.action is :keep { continue }
+    opened.delete(decision.entry.name)
+    if decision.action is :rename(name) {
+      renamed = Entry { name, value: decision.entry.value }
+      if opened.find(name) is none { opened.add(renamed) } else { waiting.push(renamed) }
+    }
+  }
+
+  for renamed in waiting { opened.add(renamed) }
+}
