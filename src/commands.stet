@@ -3,14 +3,15 @@
 import io
 import json
 import ./collation { Rules }
+import ./decisions
 import ./index { Index, Refusal, RefusedLine }
 import ./journal
 import ./lines
 import ./nodes { Entry }
 import ./pages { PageSize }
 import ./repair { EqualNames, Progress, StepSize }
-import ./sheet
-import ./survey
+import ./sheet { Sheet }
+import ./survey { Survey }
 import ./weights { Table }
 
 fn read_rules(file: Path) -> Table { weights.parse(io.read(file)) }
@@ -97,14 +98,41 @@ pub fn equals(folder: Path, rules_file: Path) -> Text {
   fail NeedsDecision { output: sheet.write(groups), group_count: groups.size }
 }
 
-pub fn preview(folder: Path, rules_file: Path) -> Text {
+pub data MalformedLine { line_number: Int, problem: sheet.Malformed }
+
+fn read_sheet(file: Path) -> Sheet {
+  var edited = Sheet()
+  io.reader(file).each_line(line => {
+    line_number = edited.decisions.size + 1
+    edited.add_line(line) catch problem { fail MalformedLine { line_number, problem } }
+  })
+
+  edited
+}
+
+fn count_decisions(edited: read Sheet?) -> Text {
+  made = (edited else return "").decisions
+  deleted = made.count(decision => decision.action is :delete)
+  renamed = made.count(decision => decision.action is :rename(_))
+  "decisions: {deleted.with_commas()} deleted, {renamed.with_commas()} renamed\n"
+}
+
+// The decisions are only made in memory.
+fn survey_as_decided(folder: Path, new_rules: Rules, edited: read Sheet?) -> Survey {
+  var opened = index.open_to_read(folder)
+  if edited is some(given) { decisions.make(edit opened, given.decisions, new_rules) }
+  opened.survey(new_rules)
+}
+
+pub fn preview(folder: Path, rules_file: Path, sheet_file: Path?) -> Text {
   claim never uses files except [files.read, io.lock, io.File.lock]
   claim if succeeds {
     last survey.Survey.equal_names returned found and found.is_empty()
   }
 
   new_rules = Rules(read_rules(rules_file))
-  survey = index.open_to_read(folder).survey(new_rules)
+  edited = sheet_file.map(file => read_sheet(file))
+  survey = survey_as_decided(folder, new_rules, edited)
   moves = survey.moves()
   var output = ""
   for move in moves {
@@ -114,7 +142,7 @@ pub fn preview(folder: Path, rules_file: Path) -> Text {
 
   output.add("{moves.size.with_commas()} of {count_entries(survey.size())} would move\n")
   groups = survey.equal_names()
-  if groups.is_empty() { return output }
+  if groups.is_empty() { return count_decisions(edited) + output }
   fail NeedsDecision { output: output + list_groups(groups), group_count: groups.size }
 }
 

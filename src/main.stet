@@ -61,7 +61,7 @@ type Command =
   // print a sheet of the entries whose names would count as equal
   | equals(rules: cli.File)
   // print what a repair would move, and the names that would count as equal
-  | preview(rules: cli.File)
+  | preview(rules: cli.File, PreviewOptions)
   | repair(rules: cli.File?, RepairOptions)  // change the rules, or with none, finish a repair
   | status  // print the number of entries, and how far a repair has come
   | check  // read every page, and report any damage
@@ -72,6 +72,10 @@ data CreateOptions {
 
 data ReadOptions {
   salvage: Bool,  // read what's left of a damaged index, though the answer may be wrong
+}
+
+data PreviewOptions {
+  decisions: cli.File?,  // answer as if this sheet's deletes and renames had been made
 }
 
 data RepairOptions {
@@ -125,7 +129,7 @@ fn run(folder: Path, command: Command, uses_stdin: Bool) -> Text {
     :list(options) => commands.list(folder, options.salvage)
     :rules(options) => commands.rules(folder, options.salvage)
     :equals(rules) => commands.equals(folder, rules.path())
-    :preview(rules) => commands.preview(folder, rules.path())
+    :preview(rules, options) => commands.preview(folder, rules.path(), options.decisions?.path())
     :repair(rules, options) => {
       commands.run_repair(folder, rules?.path(), options.step_size, options.steps)
     }
@@ -187,6 +191,9 @@ fn main() -> u8 {
       }
       lines.BadEntry(bad) => report(could_not_run, bad.message)
       commands.UnreadableLine(bad) => {
+        report(could_not_run, "line {bad.line_number}: {bad.problem.message}")
+      }
+      commands.MalformedLine(bad) => {
         report(could_not_run, "line {bad.line_number}: {bad.problem.message}")
       }
       index.RefusedLine(bad) => report(refused, "line {bad.line_number}: {explain(bad.refusal)}")

@@ -507,3 +507,81 @@ test "a sheet has each equal name with its value, and writing it changes nothing
     expect saved_pages() == saved
   })
 }
+
+// One entry takes the name of another that's renamed, and one that of another that's deleted.
+const good_sheet = "2\trename\ta-b\tab\t1\r\n1\trename\t-c\tc\t4\r\n1\tdelete\tc\t\t5\r\n"
+  + "1\tdelete\tc-\t\t\r\n2\trename\tab\tba\t2\tx\r\n"
+
+const good_counts = "decisions: 2 deleted, 3 renamed\n"
+
+test "a preview tries a sheet, and changes nothing" with scenarios {
+  with_equal_names(() => {
+    saved = saved_pages()
+    write_file("sheet", "{each("", "\u{feff}")}{good_sheet.trim_suffix(each("", "\r\n"))}")
+    expect output_of("ix preview new --decisions sheet")
+      == "{good_counts}move \"c\" from 4 to 1, first\n1 of 4 entries would move\n"
+    expect saved_pages() == saved
+  })
+}
+
+// Most have an earlier line that a later check would refuse.
+const bad_sheets: List<(Text, Int, Text)> = [
+  (
+    "\tkeep\th\t\t\n\n",
+    2,
+    "line 2: expected GROUP, ACTION, NAME, NEW and VALUE, with tabs between them",
+  ),
+  ("\tkeep\th\t\t\n\tkeep\th\t\t\nbad", 2, "line 2: an earlier line has the same NAME"),
+  (
+    "1\tdelete\t-c\t\t4\n2\tdelete\tab\t\t2\n1\tdelete\tc-\t\t\n",
+    1,
+    `line 2: "ab" has another value than the sheet says`,
+  ),
+  ("\tdelete\ta-b\t\t1\n\tdelete\tab\t\t2\tx\n\tkeep\th\t\t", 1, `line 3: no entry is named "h"`),
+  ("\tdelete\tA-b\t\t1", 1, `line 1: no entry is named exactly "A-b", but there is "a-b"`),
+  ("\tkeep\tb\t\t3\n\tkeep\th\t\t", 1, `line 1: no other name would count as equal to "b"`),
+  (
+    "\trename\tc\tb\t5\n7\tdelete\tab\t\t2\tx\n8\tdelete\ta-b\t\t1",
+    1,
+    `line 2: "ab" and all the others in its group would be deleted`,
+  ),
+  ("\tkeep\tc-\t\t\n\trename\tc\tB\t5", 1, `line 2: "B" counts as equal to "b", which is taken`),
+  ("\tkeep\tc-\t\t\n\trename\tc\tc-\t5", 1, `line 2: an entry is already named "c-"`),
+  (
+    "\trename\tc-\ta\t\n\trename\t-c\tb\t4\n\trename\tc\tA\t5",
+    1,
+    `line 1: "a" counts as equal to the new name for "c"`,
+  ),
+]
+
+test "a bad sheet is refused by its first check that fails, and changes nothing" with scenarios {
+  with_equal_names(() => {
+    saved = saved_pages()
+    command = "ix preview new --decisions sheet"
+    expect run_command(command) == failure(2, `"sheet": no such file or folder`)
+    for (text, exit_code, message) in bad_sheets {
+      write_file("sheet", text)
+      expect run_command(command) == failure(exit_code, message)
+      expect saved_pages() == saved
+    }
+  })
+}
+
+test "if names would still be equal, no decision is made" with scenarios {
+  with_equal_names(() => {
+    saved = saved_pages()
+    write_file("sheet", "1\tdelete\t-c\t\t4\n1\tdelete\tc-\t\t\n2\trename\tab\tb-\t2\tx\n")
+    previewed = run_command("ix preview new --decisions sheet")
+    expect (previewed.exit_code, previewed.stdout)
+      == (3, "move \"c\" from 4 to 1, first\n1 of 4 entries would move\nequal \"b\" \"b-\"\n")
+    expect saved_pages() == saved
+  })
+}
+
+test "a sheet that hasn't been edited decides nothing" with scenarios {
+  with_equal_names(() => {
+    write_file("sheet", run_command("ix equals new").stdout)
+    command = "ix preview new"
+    expect run_command("{command} --decisions sheet") == run_command(command)
+  })
+}
