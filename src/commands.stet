@@ -146,14 +146,29 @@ pub fn preview(folder: Path, rules_file: Path, sheet_file: Path?) -> Text {
   fail NeedsDecision { output: output + list_groups(groups), group_count: groups.size }
 }
 
+pub data SheetWithoutRules {}
+
 // With no rules, this goes on with an unfinished repair. Readers get their turn between steps.
-pub fn run_repair(folder: Path, rules_file: Path?, step_size: StepSize, max_steps: Size?) -> Text {
+pub fn run_repair(
+  folder: Path,
+  rules_file: Path?,
+  sheet_file: Path?,
+  step_size: StepSize,
+  max_steps: Size?,
+) -> Text {
   // Nothing of a step that failed is committed.
   claim before index.Index.commit { repair.Repair.step never failed }
 
+  if sheet_file is not none and rules_file is none { fail SheetWithoutRules {} }
   table = rules_file.map(file => read_rules(file))
+  edited = sheet_file.map(file => read_sheet(file))
   var opened = index.open_to_write(folder)
   if table is some(new_table) {
+    // The decisions go in the commit that begins the repair, so they're dropped if it can't begin.
+    if edited is some(given) {
+      decisions.make(edit opened, given.decisions, Rules(new_table))
+    }
+
     has_begun = opened.begin_repair(new_table) catch EqualNames(stop) {
       fail NeedsDecision { output: list_groups(stop.groups), group_count: stop.groups.size }
     }
@@ -161,14 +176,15 @@ pub fn run_repair(folder: Path, rules_file: Path?, step_size: StepSize, max_step
     if has_begun { commit_step(edit opened) }
   }
 
-  var progress = opened.progress() else return "there's nothing to repair\n", steps = 0
+  counts = count_decisions(edited)
+  var progress = opened.progress() else return "{counts}there's nothing to repair\n", steps = 0
   while progress.phase is not :finished and max_steps != steps {
     progress = opened.repair_step(step_size)
     commit_step(edit opened)
     steps += 1
   }
 
-  describe(progress)
+  counts + describe(progress)
 }
 
 // A step is safe in the journal, but it wasn't the repair's last.

@@ -79,6 +79,7 @@ data PreviewOptions {
 }
 
 data RepairOptions {
+  decisions: cli.File?,        // make this sheet's deletes and renames as the repair begins
   step_size: StepSize = 1000,  // how many entries or keys each journaled step handles
   steps: Size?,                // pause after this many steps
 }
@@ -131,7 +132,8 @@ fn run(folder: Path, command: Command, uses_stdin: Bool) -> Text {
     :equals(rules) => commands.equals(folder, rules.path())
     :preview(rules, options) => commands.preview(folder, rules.path(), options.decisions?.path())
     :repair(rules, options) => {
-      commands.run_repair(folder, rules?.path(), options.step_size, options.steps)
+      sheet_file = options.decisions?.path()
+      commands.run_repair(folder, rules?.path(), sheet_file, options.step_size, options.steps)
     }
     :status => commands.status(folder)
     :check => commands.check(folder)
@@ -178,6 +180,16 @@ fn ask_for_decision(stop: commands.NeedsDecision) -> u8 {
   )
 }
 
+fn ask_to_finish(stop: commands.RepairStopped, command: Command) -> u8 {
+  // A sheet's decisions have been made by now, and it would be refused.
+  has_sheet = command is :repair(_, options) and options.decisions is not none
+  advice = if has_sheet { "run it again without --decisions" } else { "run it again" }
+  report(
+    could_not_run,
+    "{stop.cause}: this step is safe in the journal, but the repair is unfinished, so {advice}",
+  )
+}
+
 fn main() -> u8 {
   options = cli.read<Options>("recollate") catch e { return cli.report(e) }
   folder = json.quote(options.folder.text())
@@ -197,6 +209,7 @@ fn main() -> u8 {
         report(could_not_run, "line {bad.line_number}: {bad.problem.message}")
       }
       index.RefusedLine(bad) => report(refused, "line {bad.line_number}: {explain(bad.refusal)}")
+      commands.SheetWithoutRules(_) => report(could_not_run, "--decisions needs RULES")
       commands.NeedsDecision(stop) => ask_for_decision(stop)
       weights.BadLine(bad) => {
         report(could_not_run, "line {bad.line_number} of the rules: {bad.mistake.message}")
@@ -205,10 +218,7 @@ fn main() -> u8 {
       journal.OnlyJournaled(failed) => {
         report(could_not_run, "{failed.cause}, but the change is safe in the journal")
       }
-      commands.RepairStopped(failed) => report(
-        could_not_run,
-        "{failed.cause}: this step is safe in the journal, but the repair is unfinished, so run it again",
-      )
+      commands.RepairStopped(failed) => ask_to_finish(failed, options.command)
       Damaged(damage) => report(damaged, "{damage}")
     }
   }

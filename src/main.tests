@@ -557,7 +557,7 @@ const bad_sheets: List<(Text, Int, Text)> = [
 test "a bad sheet is refused by its first check that fails, and changes nothing" with scenarios {
   with_equal_names(() => {
     saved = saved_pages()
-    command = "ix preview new --decisions sheet"
+    command = "ix {each("preview", "repair")} new --decisions sheet"
     expect run_command(command) == failure(2, `"sheet": no such file or folder`)
     for (text, exit_code, message) in bad_sheets {
       write_file("sheet", text)
@@ -574,6 +574,8 @@ test "if names would still be equal, no decision is made" with scenarios {
     previewed = run_command("ix preview new --decisions sheet")
     expect (previewed.exit_code, previewed.stdout)
       == (3, "move \"c\" from 4 to 1, first\n1 of 4 entries would move\nequal \"b\" \"b-\"\n")
+    repaired = run_command("ix repair new --decisions sheet")
+    expect (repaired.exit_code, repaired.stdout) == (3, "equal \"b\" \"b-\"\n")
     expect saved_pages() == saved
   })
 }
@@ -581,7 +583,64 @@ test "if names would still be equal, no decision is made" with scenarios {
 test "a sheet that hasn't been edited decides nothing" with scenarios {
   with_equal_names(() => {
     write_file("sheet", run_command("ix equals new").stdout)
-    command = "ix preview new"
+    command = "ix {each("preview", "repair")} new"
     expect run_command("{command} --decisions sheet") == run_command(command)
+  })
+}
+
+const decided_and_repaired = "c\t4\nab\t1\nb\t3\nba\t2\tx\n"
+
+test "a repair makes its decisions as it begins, and is finished without the sheet" with scenarios {
+  with_equal_names(() => {
+    write_file("sheet", good_sheet)
+    expect output_of("ix repair new --decisions sheet --steps 0")
+      == good_counts
+        + "the repair is lifting entries out, and the old rules are in force: "
+        + "0 entries lifted out, 0 branch keys replaced\n"
+    expect output_of("ix list") == "ab\t1\nb\t3\nba\t2\tx\nc\t4\n"
+    expect output_of("ix repair")
+      == "the repair is finished: 1 entry lifted out, 0 branch keys replaced\n"
+    expect output_of("ix list") == decided_and_repaired
+  })
+}
+
+test "two entries can swap names" with scenarios {
+  with_equal_names(() => {
+    write_file(
+      "sheet",
+      "\trename\tc\tab\t5\n\trename\tab\tc\t2\tx\n\tdelete\ta-b\t\t1\n\tdelete\t-c\t\t4\n\tdelete\tc-\t\t",
+    )
+    _ = output_of("ix repair new --decisions sheet")
+    expect output_of("ix list") == "c\t2\tx\nab\t5\nb\t3\n"
+  })
+}
+
+test "a sheet needs rules, and is refused while a repair is unfinished" with scenarios {
+  with_equal_names(() => {
+    write_file("sheet", good_sheet)
+    write_file("empty", "")
+    _ = output_of("ix repair new --decisions sheet --steps {each(0..3)}")
+    saved = saved_pages()
+    expect run_command("ix repair --decisions sheet") == failure(2, "--decisions needs RULES")
+    for command in ["ix preview new --decisions", "ix repair new --decisions"] {
+      expect run_command("{command} old").exit_code == 2
+      for file in ["sheet", "empty"] {
+        expect run_command("{command} {file}")
+          == failure(1, "a repair is unfinished: run `repair` with no rules to finish it")
+      }
+    }
+
+    expect saved_pages() == saved
+  })
+}
+
+test "only an empty sheet fits the rules that are in force" with scenarios {
+  with_equal_names(() => {
+    write_file("sheet", good_sheet)
+    expect run_command("ix repair old --decisions sheet")
+      == failure(1, `line 1: no other name would count as equal to "a-b"`)
+    write_file("sheet", "")
+    expect output_of("ix repair old --decisions sheet")
+      == "decisions: 0 deleted, 0 renamed\nthere's nothing to repair\n"
   })
 }
