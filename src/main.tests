@@ -1,4 +1,5 @@
 // These tests run the real main on a simulated machine.
+import random
 import tasks
 import server/scenarios {
   CommandResult, check_all_or_nothing, check_concurrent, main_host, power_loss, read_file_bytes,
@@ -642,5 +643,68 @@ test "only an empty sheet fits the rules that are in force" with scenarios {
     write_file("sheet", "")
     expect output_of("ix repair old --decisions sheet")
       == "decisions: 0 deleted, 0 renamed\nthere's nothing to repair\n"
+  })
+}
+
+test "whatever fails, the decisions are made just if the repair has begun" with scenarios {
+  with_equal_names(() => {
+    write_file("sheet", good_sheet)
+    check_all_or_nothing("ix repair new --decisions sheet --steps 0", reads: [
+      "ix status", "ix list", "ix check",
+    ])
+  })
+}
+
+test "whichever sync stops a repair with a sheet, its advice finishes the repair" with scenarios {
+  with_equal_names(() => {
+    write_file("sheet", good_sheet)
+    undecided = output_of("ix list")
+    outcome = run_with_failing_pages("ix repair new --decisions sheet", each(0..13))
+    if outcome.stderr.contains("the repair is unfinished") {
+      expect outcome.stderr.ends_with("so run it again without --decisions\n")
+    } else if output_of("ix list") == undecided {
+      _ = output_of("ix repair new --decisions sheet --steps 0")
+    }
+
+    _ = output_of("ix repair new")
+    expect output_of("ix list") == decided_and_repaired
+  })
+}
+
+test "a change beside a repair can't slip past the checks of its sheet" with scenarios {
+  with_equal_names(() => {
+    write_file("sheet", good_sheet)
+    command = "ix repair new --decisions sheet"
+    other = each("ix set c 6", "ix add BA 6", command)
+    check_concurrent(command, other, reads: ["ix list", "ix status", "ix check"])
+  })
+}
+
+test "a sheet gives the same moves and counts as its decisions made by commands" (seed: u64)
+    with scenarios {
+  with_index(() => {
+    var rng = random.new(seed), names = "a b c d h ca ch cha chb da ha hb".words().list()
+    rng.shuffle(edit names)
+    write_file("new", new_rules)
+    _ = output_of("by_hand create old --page-size 64")
+    for folder in ["ix", "by_hand"] {
+      _ = output_of("{folder} load", names.map(name => "{name}\t1\n-{name}\t1\n").join(""))
+    }
+
+    var text = ""
+    for stem in names {
+      name = "{["", "-"][rng.below(2)]}{stem}"
+      (action, new_name) = if rng.below(2) == 0 { ("delete", "") } else { ("rename", "{stem}dd") }
+      text.add("\t{action}\t{name}\t{new_name}\t1\n")
+      _ = output_of("by_hand {action} -- {name} {new_name}")
+    }
+
+    write_file("sheet", text)
+    for command in ["preview new", "repair new"] {
+      (_, after_counts) = output_of("ix {command} --decisions sheet").cut('\n')
+      expect after_counts == output_of("by_hand {command}")
+    }
+
+    expect output_of("ix list") == output_of("by_hand list")
   })
 }

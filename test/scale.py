@@ -14,9 +14,9 @@ rng = random.Random(1)
 SHUFFLED = "".join(rng.sample(ALPHABET, len(ALPHABET)))
 
 
-def run(*arguments, input=None):
+def run(*arguments, input=None, exit_code=0):
     done = subprocess.run([PROGRAM, *arguments], input=input, capture_output=True, text=True)
-    assert done.returncode == 0, (arguments, done.returncode, done.stderr)
+    assert done.returncode == exit_code, (arguments, done.returncode, done.stderr)
     return done.stdout
 
 
@@ -69,6 +69,45 @@ def a_million_entries():
     assert run("million", "preview", "ch").endswith(f"\n{fewest:,} of 1,000,000 entries would move\n")
     assert f"finished: {fewest:,} entries lifted out" in run("million", "repair", "ch")
     expect_repaired("million", names, ch_last)
+
+
+def a_sheet_of_20_000_lines():
+    plain = random_names(490_000)
+    doubled = sorted(plain[:10_000], key=ch_last)
+    load("sheet", plain + [name + "-" for name in doubled])
+    with open("ch") as rules, open("no_dashes", "w") as file:
+        file.write(rules.read() + "- 0\n")
+
+    rows = [line.split("\t") for line in run("sheet", "equals", "no_dashes", exit_code=3).splitlines()]
+    assert rows == [
+        [str(at + 1), "keep", name, "", name.upper()]
+        for at, stem in enumerate(doubled)
+        for name in (stem, stem + "-")
+    ]
+
+    # In each group, the second entry takes the first one's name.
+    values = {name: name.upper() for name in plain}
+    for at, name in enumerate(doubled):
+        if at % 2:
+            rows[2 * at][1] = "delete"
+        else:
+            rows[2 * at][1:4] = ["rename", name, "z" * 12 + name]
+            values["z" * 12 + name] = name.upper()
+        rows[2 * at + 1][1:4] = ["rename", name + "-", name]
+        values[name] += "-"
+
+    rng.shuffle(rows)
+    with open("sheet.tsv", "w") as file:
+        file.writelines("\t".join(row) + "\n" for row in rows)
+
+    fewest = fewest_moves(values, ch_last)
+    counts = "decisions: 5,000 deleted, 15,000 renamed\n"
+    preview = run("sheet", "preview", "no_dashes", "--decisions", "sheet.tsv")
+    assert preview.startswith(counts) and preview.endswith(f"\n{fewest:,} of 495,000 entries would move\n")
+    repair = run("sheet", "repair", "no_dashes", "--decisions", "sheet.tsv")
+    assert repair.startswith(f"{counts}the repair is finished: {fewest:,} entries lifted out")
+    assert run("sheet", "list") == "".join(f"{name}\t{values[name]}\n" for name in sorted(values, key=ch_last))
+    run("sheet", "check")
 
 
 def names_larger_than_a_page():
@@ -128,3 +167,4 @@ a_million_entries()
 names_larger_than_a_page()
 more_pages_than_the_cache_keeps()
 kills_and_readers()
+a_sheet_of_20_000_lines()
