@@ -159,6 +159,15 @@ pub fn run_repair(
   // Nothing of a step that failed is committed.
   claim before index.Index.commit { repair.Repair.step never failed }
 
+  // Decisions are only committed if they've all been made, and the repair has then begun.
+  claim before index.Index.commit { decisions.make never failed }
+  claim before index.Index.commit {
+    after decisions.make returned _ { index.Index.begin_repair returned true }
+  }
+
+  claim before decisions.make { index.Index.commit never called }
+  claim never uses index.Index.delete except [decisions.make]
+
   if sheet_file is not none and rules_file is none { fail SheetWithoutRules {} }
   table = rules_file.map(file => read_rules(file))
   edited = sheet_file.map(file => read_sheet(file))

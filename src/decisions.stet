@@ -3,14 +3,54 @@ import ./collation { Rules }
 import ./index { Index, Refusal, RefusedLine }
 import ./nodes { Entry }
 import ./sheet { Decision }
+import ./survey
 
 // It's the caller that commits, so a preview can try the decisions on an index that it only reads.
 pub fn make(edit opened: Index, decisions: [Decision], new_rules: Rules) {
+  claim never uses files except [files.read]
+  claim if succeeds { opened.progress() is none }
+
+  // An entry is only removed if a line says so, and it was found with that line's name and value.
+  claim before Index.delete(_, name) {
+    any line in decisions {
+      line.entry.name == name and line.action is not :keep and Index.entry_named returned line.entry
+    }
+  }
+
+  claim before Index.delete {
+    last survey.Survey.equal_names returned found
+      and refuse_emptied_group(decisions, found) returned _
+  }
+
+  // All that's added is a renamed entry, with its value.
+  claim before Index.add(_, added) {
+    any line in decisions { is_renamed_to(line, added) }
+  }
+
+  // No decision is left out.
+  claim if succeeds {
+    every line in decisions {
+      line.action is :keep or Index.delete(_, line.entry.name) returned _
+    }
+  }
+
+  claim if succeeds {
+    every line in decisions { line.action is not :rename(_) or has_been_added(line) }
+  }
+
   groups = opened.survey(new_rules).equal_names()
   refuse_out_of_date(edit opened, decisions, groups)
   refuse_emptied_group(decisions, groups)
   refuse_taken_name(edit opened, decisions)
   carry_out(edit opened, decisions)
+}
+
+spec fn is_renamed_to(line: Decision, entry: Entry) -> Bool {
+  line.action is :rename(name) and entry.name == name and entry.value == line.entry.value
+}
+
+spec fn has_been_added(line: Decision) -> Bool {
+  any Index.add(_, added) returned _ { is_renamed_to(line, added) }
 }
 
 fn refused(at: Int, take refusal: Refusal) -> RefusedLine {
@@ -28,6 +68,15 @@ fn refuse_out_of_date(edit opened: Index, decisions: [Decision], groups: [List<T
 }
 
 fn refuse_emptied_group(decisions: [Decision], groups: [List<Text>]) {
+  // Every group has an entry that no line deletes.
+  claim if succeeds {
+    every group in groups {
+      group.is_empty() or any name in group {
+        every line in decisions { line.entry.name != name or line.action is not :delete }
+      }
+    }
+  }
+
   deleted = names_of(decisions.filter(decision => decision.action is :delete))
   emptied = groups.filter(group => group.all(name => deleted.has(name)))
   lost = Set.of(emptied.flat_map(group => copy group))
@@ -67,7 +116,13 @@ fn carry_out(edit opened: Index, decisions: [Decision]) {
   // commands could make these decisions, they'd leave the same tree, with the same branch keys to
   // replace.
   var waiting = List<Entry>()
-  for decision in decisions {
+  for at, decision in decisions {
+    invariant every line in decisions[..at] {
+      line.action is not :rename(_)
+        or has_been_added(line)
+        or any entry in waiting { is_renamed_to(line, entry) }
+    }
+
     if decision.action is :keep { continue }
     opened.delete(decision.entry.name)
     if decision.action is :rename(name) {
@@ -76,5 +131,13 @@ fn carry_out(edit opened: Index, decisions: [Decision]) {
     }
   }
 
-  for renamed in waiting { opened.add(renamed) }
+  for at, renamed in waiting {
+    invariant every line in decisions {
+      line.action is not :rename(_)
+        or has_been_added(line)
+        or any i in at..waiting.size { is_renamed_to(line, waiting[i]) }
+    }
+
+    opened.add(renamed)
+  }
 }

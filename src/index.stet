@@ -157,6 +157,8 @@ pub fn Index.equal_entries(edit self, new_rules: Rules) -> List<List<Entry>> {
 // Begins a repair, unless the index has these rules or is on its way to them. Returns whether it
 // did.
 pub fn Index.begin_repair(edit self, take table: Table) -> Bool {
+  claim if succeeds and not result { @progress() == old @progress() }
+
   goal = if @repair is some(under_way) { under_way.new_rules() } else { @rules() }
   if goal.table == table { return false }
   @refuse_during_repair()
