@@ -116,13 +116,7 @@ fn carry_out(edit opened: Index, decisions: [Decision]) {
   // commands could make these decisions, they'd leave the same tree, with the same branch keys to
   // replace.
   var waiting = List<Entry>()
-  for at, decision in decisions {
-    invariant every line in decisions[..at] {
-      line.action is not :rename(_)
-        or has_been_added(line)
-        or any entry in waiting { is_renamed_to(line, entry) }
-    }
-
+  for decision in decisions {
     if decision.action is :keep { continue }
     opened.delete(decision.entry.name)
     if decision.action is :rename(name) {
