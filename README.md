@@ -35,13 +35,39 @@ a dash. If a NAME has a zero byte or is too long for a command line, write `-` i
 | `set NAME VALUE`, `rename NAME NEW`, `delete NAME` | Changes the entry with exactly that name |
 | `get NAME`, `list` | Prints the entry whose name counts as equal to NAME, or all of them in order |
 | `equals RULES` | Prints a sheet of the entries whose names would be equal |
-| `preview RULES` | Prints the moves that a repair would make, and the names that would be equal |
-| `repair [RULES] [--step-size N] [--steps N]` | Changes the rules, or with none, finishes a repair that was paused or killed. `--steps` pauses it |
+| `preview RULES [--decisions FILE]` | Prints the moves that a repair would make, and the names that would be equal |
+| `repair [RULES] [--decisions FILE] [--step-size N] [--steps N]` | Changes the rules, or with none, finishes a repair that was paused or killed. `--steps` pauses it |
 | `status`, `rules`, `check` | Prints how far a repair has come, prints the rules in force, or looks for damage |
 
 It exits with 1 if a name isn't found or a request is refused, 2 for bad input or a file that can't
 be used, 3 if equal names need a decision, and 4 if the index is damaged. With `--salvage`,
 `get`, `list` and `rules` read what they can of a damaged index, but their answers may be wrong.
+
+## Deciding equal names on a sheet
+`equals` prints a line for each entry whose name would equal another's, and exits with 3 if there
+are any. Its fields are GROUP, ACTION, NAME, NEW and VALUE, with tabs between them and no escapes.
+Change an ACTION from `keep` to `delete`, or to `rename` and fill in NEW. In place of the `rename`
+above, you could do this:
+
+    $ recollate tmp/people equals examples/new.rules > tmp/sheet.tsv
+    $ $EDITOR tmp/sheet.tsv; cat tmp/sheet.tsv
+    1	keep	co-op		5
+    1	rename	coop	coop-farm	6
+    $ recollate tmp/people repair examples/new.rules --decisions tmp/sheet.tsv
+    decisions: 0 deleted, 1 renamed
+    the repair is finished: 2 entries lifted out, 0 branch keys replaced
+
+`preview` tries a sheet, and writes nothing. `repair` makes all the decisions as it begins, so if
+it's paused or killed after that, finish it with `repair` alone. GROUP is ignored, lines may come in
+any order, and an entry with no line is kept. These checks run in order, and name the first line at
+fault. If one fails, or names would still be equal (exit 3), no decision is made.
+
+| Exit | A line is at fault if |
+|-|-|
+| 2 | It's malformed or blank, or repeats an earlier line's NAME |
+| 1 | No entry has exactly its NAME and VALUE, or that entry is in no group |
+| 1 | It deletes from a group whose other entries are all deleted too |
+| 1 | By the rules in force, its NEW would equal another entry's name once all decisions are made. So entries may swap names, or take a deleted one's |
 
 ## Rules
 Each line has a letter and its weight, which is a number for each level. Names are compared by the
@@ -68,6 +94,8 @@ is overwritten, and readers take their turns between steps.
 On a million short names, a repair that moves 7,000 took 0.5 s, one that reverses the alphabet 7 s,
 and one that scatters nearly all of them 23 s. A repair or a preview keeps all the names in memory,
 which took up to 280 MB. Every command first reads through the file for damage, so a `get` took 4 ms.
+On half a million names, a repair that moves 8,000 took 0.8 s with a sheet of 20,000 lines. A sheet
+that renames all of a million took 8 s and 550 MB.
 
 ## What's proved, and what's tested
 **Proved** about sorting, for any table and name:
@@ -84,11 +112,18 @@ which took up to 280 MB. Every command first reads through the file for damage, 
   name that each will follow. A preview only succeeds if it found no equal names.
 - A repair doesn't begin if two of the names have the same key under the new rules.
 
+**Proved** about a sheet, for the lines that were read from it:
+- An entry is only deleted or renamed if a line says so, and it was found with exactly that line's
+  name and value. All that's added is a renamed entry, with that value.
+- If a sheet is accepted, none of its deletes or renames is skipped. Nothing is deleted unless each
+  group that was found has an entry that no line deletes.
+- Decisions are only committed once they've all been made and the repair has begun.
+
 **Proved** about files:
 - Only a commit, or finishing one after a crash, changes what a file holds. It saves its journal
   before it touches the pages, and removes it only after it has synced them. It writes only bytes
   that the journal has for that place, and takes an exclusive lock before it does.
-- A preview writes to no file.
+- `equals` and a preview write to no file.
 
 **Checked as it runs:**
 - Each page's and journal's checksum, as it's read.
@@ -110,6 +145,10 @@ which took up to 280 MB. Every command first reads through the file for damage, 
   it's resumed. On generated rules, each entry is looked up after every step, and the moves are
   compared with the preview and a slow count. Those rules have one to four levels, and letters of up
   to five characters and five weights.
+- Writing and reading a sheet, that a good one is accepted, and which line of a bad one is reported.
+  Generated sheets are compared with a slow model, and their moves and counts with those of an index
+  where single commands made the same decisions.
 - That nothing is lost or half made after a kill, a power cut or a disk failure, and that commands
   can run at once, on a simulated machine.
-- The built program on a million entries, and with real kills and readers during a repair.
+- The built program on a million entries, on a sheet of 20,000 lines, and with real kills and
+  readers during a repair.

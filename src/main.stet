@@ -85,6 +85,8 @@ data RepairOptions {
 }
 
 Options is cli.Cli { folder as "INDEX", command as "COMMAND" }
+PreviewOptions is cli.Cli { decisions as "--decisions FILE" }
+RepairOptions is cli.Cli { decisions as "--decisions FILE" }
 
 const refused: u8 = 1
 const could_not_run: u8 = 2
