@@ -1,7 +1,9 @@
 # Notes
 
 ## Open questions about the spec
-None.
+- For `load --update`, is a name "already there" if it only counts as equal to an entry's, as `A` may
+  to `a`? For now it isn't, and its line is refused, since rule 4 forbids overwriting that entry. So
+  if an export respells a name, `rename` the entry first.
 
 ## Rules that must always hold
 1. I can find every entry, with its value, at any point of a repair.
@@ -19,6 +21,8 @@ None.
    exact name and its value at that moment.
 9. Whatever stops a repair with a sheet, either no decision is made and the repair hasn't begun, or
    all are made and it has.
+10. An update is made whole or not at all.
+11. Running a successful update again adds nothing and changes nothing.
 
 ## Other rules that a user would notice
 - Every index is unique: no two of its names count as equal.
@@ -32,6 +36,10 @@ None.
 - Names aren't normalized. If `å` may be spelled as `a` and a combining ring, list both spellings.
 - `load` reads a line with no tab as a name with an empty value. It drops a byte-order mark at the
   start of its input, and refuses a blank line.
+- An update goes by exact spellings. A line is refused if its name counts as equal to an entry's or an
+  earlier line's but is spelled otherwise, even if their values are the same.
+- An update that adds and changes nothing makes no commit. An empty one has no line to refuse, so it
+  succeeds even during an unfinished repair.
 - A line of rules ends with LF or CR LF. A CR with more text after it is refused.
 - During a repair, `get`, `list` and `rules` go by the old rules until reinserting starts, and then
   by the new ones. An entry's own spelling always finds it.
