@@ -133,6 +133,22 @@ pub fn Index.set(edit self, entry: Entry) {
   @add(entry)
 }
 
+pub type Outcome = added | changed | unchanged
+
+// Sets the value of the entry with exactly this name, or else adds one. So a name that only counts
+// as equal to an entry's is refused as taken, and never overwrites that entry.
+pub fn Index.put(edit self, entry: Entry) -> Outcome {
+  @refuse_during_repair()
+  if @find(entry.name) is some(stored) and stored.name == entry.name {
+    if stored.value == entry.value { return :unchanged }
+    @set(entry)
+    return :changed
+  }
+
+  @add(entry)
+  :added
+}
+
 pub fn Index.rename(edit self, name: Str, new_name: Str) {
   value = @entry_named(name).value
   if @find(new_name) is some(holder) and holder.name != name {
