@@ -12,6 +12,7 @@ import ./pages { PageSize }
 import ./repair { EqualNames, Progress, StepSize }
 import ./sheet { Sheet }
 import ./survey { Survey }
+import ./update
 import ./weights { Table }
 
 fn read_rules(file: Path) -> Table { weights.parse(io.read(file)) }
@@ -31,8 +32,8 @@ pub fn change<E>(folder: Path, make: fn(edit Index) fails E) -> Text {
 
 pub data UnreadableLine { line_number: Int, problem: lines.BadEntry }
 
-pub fn load(folder: Path, file: Path?) -> Text {
-  // The input may come slowly, so it's all read before other writers are kept out.
+// The input may come slowly, so it's all read before other writers are kept out.
+fn read_entries(file: Path?) -> List<Entry> {
   var entries = List<Entry>()
   io.reader_or_stdin(file).each_line(line => {
     line_number = entries.size + 1
@@ -41,6 +42,11 @@ pub fn load(folder: Path, file: Path?) -> Text {
     })
   })
 
+  entries
+}
+
+pub fn load(folder: Path, file: Path?) -> Text {
+  entries = read_entries(file)
   _ = change(
     folder,
     (edit opened) => for at, entry in entries {
@@ -49,6 +55,15 @@ pub fn load(folder: Path, file: Path?) -> Text {
   )
 
   "added {count_entries(entries.size)}\n"
+}
+
+pub fn load_update(folder: Path, file: Path?) -> Text {
+  entries = read_entries(file)
+  var opened = index.open_to_write(folder)
+  update.Counts { added, changed, unchanged } = update.make(edit opened, entries)
+  if added > 0 or changed > 0 { opened.commit() }
+  "{added.with_commas()} added, {changed.with_commas()} changed, "
+    + "{unchanged.with_commas()} unchanged\n"
 }
 
 fn count_entries(count: Int) -> Text { count.with_noun("entry", "entries") }

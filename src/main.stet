@@ -50,8 +50,8 @@ data Options {
 type Command =
   | create(rules: cli.File, CreateOptions)  // make an index that's sorted by a table of weights
   | add(name: Text, value: Text)            // add an entry
-  // add all or none of the lines NAME<tab>VALUE, from FILE or standard input
-  | load(file: cli.File?)
+  // add, or --update, all or none of the lines NAME<tab>VALUE, from FILE or standard input
+  | load(file: cli.File?, LoadOptions)
   | set(name: Text, value: Text)        // change an entry's value
   | rename(name: Text, new_name: Text)  // change an entry's name
   | delete(name: Text)                  // delete an entry
@@ -68,6 +68,10 @@ type Command =
 
 data CreateOptions {
   page_size: PageSize = 4096,  // the size of a page, in bytes
+}
+
+data LoadOptions {
+  update: Bool,  // if an entry has exactly a line's name, give it that line's value
 }
 
 data ReadOptions {
@@ -115,7 +119,8 @@ fn run(folder: Path, command: Command, uses_stdin: Bool) -> Text {
       entry = entry_from(name, value, uses_stdin)
       commands.change(folder, (edit opened) => opened.add(entry))
     }
-    :load(file) => commands.load(folder, file?.path())
+    :load(file, options) if options.update => commands.load_update(folder, file?.path())
+    :load(file, _) => commands.load(folder, file?.path())
     :set(name, value) => {
       entry = entry_from(name, value, uses_stdin)
       commands.change(folder, (edit opened) => opened.set(entry))

@@ -164,7 +164,15 @@ test "an old value that has come back isn't given as an answer, or built on" wit
   with_old_value_back(() => {
     damaged_pages = saved_pages()
     write_file("new", new_rules)
-    command = each("get a", "list", "equals new", "preview new", "repair new", "rename a b")
+    command = each(
+      "get a",
+      "list",
+      "equals new",
+      "preview new",
+      "repair new",
+      "rename a b",
+      "load --update",
+    )
     expect run_command("ix {command}")
       == failure(4, "the index is damaged: the pages aren't all from the same commit")
     expect saved_pages() == damaged_pages
@@ -706,5 +714,67 @@ test "a sheet gives the same moves and counts as its decisions made by commands"
     }
 
     expect output_of("ix list") == output_of("by_hand list")
+  })
+}
+
+test "an update adds and changes entries, and counts each name once" with scenarios {
+  scenarios.run(main, autostart: false, files: [("rules", "a 2\nb 3\nc 1\n")], () => {
+    _ = output_of("ix create rules")
+    expect output_of("ix load --update", "a\t1\nab\t2\nb\t3\nc\t4\n")
+      == "4 added, 0 changed, 0 unchanged\n"
+    write_file("fresh", "\u{feff}b\tnew\tx\r\nca\t5\r\na\t9\r\nab\r\nca\t6\r\na\t1\r\n")
+    expect run_command("ix load fresh") == failure(1, `line 1: an entry is already named "b"`)
+    expect output_of("ix load fresh --update") == "1 added, 2 changed, 1 unchanged\n"
+
+    saved = saved_pages()
+    expect run_command("ix load --update", input: "c\t7\nbb\t8\n\na\t9\n")
+      == failure(2, "line 3: a name can't be empty")
+    expect output_of("ix load fresh --update") == "0 added, 0 changed, 4 unchanged\n"
+    expect output_of("ix load --update") == "0 added, 0 changed, 0 unchanged\n"
+    expect saved_pages() == saved
+    expect output_of("ix list") == "c\t4\nca\t6\na\t1\nab\t\nb\tnew\tx\n"
+  })
+}
+
+const bad_updates: List<(Text, Int, Text)> = [
+  ("a\t0\nba\t0\nba\t1", 1, `line 2: "ba" counts as equal to "Ba", which is taken`),
+  ("Ba\t3\nba\t3", 1, `line 2: "ba" counts as equal to "Ba", which is taken`),
+  ("b\nb\nB\nA\nb\nB", 1, `line 3: "B" counts as equal to "b", which is taken`),
+  ("ba\n\t1\n\n", 2, "line 2: a name can't be empty"),
+  ("a\t1\r2\na\t3", 2, "line 1: a value can't have a line break"),
+]
+
+test "a bad line, or another spelling of a name, stops a whole update" with scenarios {
+  with_sample(() => {
+    saved = saved_pages()
+    expect run_command("ix load x --update") == failure(2, `"x": no such file or folder`)
+    expect run_command("other load --update") == failure(2, `there's no index in "other"`)
+    for (input, exit_code, message) in bad_updates {
+      expect run_command("ix load --update", input: input) == failure(exit_code, message)
+      expect saved_pages() == saved
+    }
+  })
+}
+
+test "an unfinished repair refuses any line of an update, even one that changes nothing"
+    with scenarios {
+  with_sample(() => {
+    _ = output_of("ix repair new --steps {each(0..3)}")
+    saved = saved_pages()
+    for input in ["a\t2", "cha\t5", "a\t0\na\t2", "b"] {
+      expect run_command("ix load --update", input: input)
+        == failure(1, "line 1: a repair is unfinished: run `repair` with no rules to finish it")
+    }
+
+    expect run_command("ix load --update", input: "a\n\n")
+      == failure(2, "line 2: a name can't be empty")
+    expect output_of("ix load --update") == "0 added, 0 changed, 0 unchanged\n"
+    expect saved_pages() == saved
+  })
+}
+
+test "the help shows how to update" with scenarios {
+  with_index(() => {
+    expect output_of(each("--help", "ix load --help")).contains("--update")
   })
 }
