@@ -778,3 +778,36 @@ test "the help shows how to update" with scenarios {
     expect output_of(each("--help", "ix load --help")).contains("--update")
   })
 }
+
+// It changes entries in several leaves, and adds one that's larger than a page.
+fn with_export(scene: fn()) {
+  with_sample(() => {
+    write_file("export", "a\t0\nb\t{"long".repeat(20)}\nd\t7\nha\n")
+    scene()
+  })
+}
+
+test "whatever fails, an update is made whole or not at all" with scenarios {
+  with_export(() => check_all_or_nothing("ix load export --update", reads: ["ix list", "ix check"]))
+}
+
+test "whichever sync stops an update, running it again makes it last" with scenarios {
+  with_export(() => {
+    stopped = run_with_failing_pages("ix load export --update", each(0..5))
+    counts = output_of("ix load export --update")
+    if stopped.exit_code == 0 or stopped.stderr.contains("the change is safe") {
+      expect counts == "0 added, 0 changed, 4 unchanged\n"
+    }
+
+    power_loss()
+    expect output_of("ix load export --update") == "0 added, 0 changed, 4 unchanged\n"
+  })
+}
+
+test "an update and another command act as if one ran after the other" with scenarios {
+  with_export(() => {
+    command = "ix load export --update"
+    other = each("ix set d 0", "ix add B 0", "ix repair new --steps 0", "ix list", command)
+    check_concurrent(command, other, reads: ["ix list", "ix check"])
+  })
+}

@@ -1,5 +1,5 @@
 #!/usr/bin/env python3
-"""Repairs large indexes with the built program, and compares them with Python's own sorting."""
+"""Repairs and updates large indexes with the built program, and compares them with Python's own sorting."""
 import bisect
 import os
 import random
@@ -110,6 +110,19 @@ def a_sheet_of_20_000_lines():
     run("sheet", "check")
 
 
+def a_fresh_export():
+    names = random_names(510_000)
+    load("export", names[:470_000])
+    values = {name: name.upper() for name in names}
+    values.update((name, name * rng.randrange(4)) for name in names[10_000:410_000])
+    export = "".join(f"{name}\t{values[name]}\n" for name in rng.sample(names[10_000:], 500_000))
+
+    for counts in ["40,000 added, 400,000 changed, 60,000 unchanged", "0 added, 0 changed, 500,000 unchanged"]:
+        assert run("export", "load", "--update", input=export) == counts + "\n"
+    assert run("export", "list") == "".join(f"{name}\t{values[name]}\n" for name in sorted(values))
+    run("export", "check")
+
+
 def names_larger_than_a_page():
     names = [name * rng.choice([1, 500, 20_000]) for name in random_names(200)]
     load("long", names)
@@ -168,3 +181,4 @@ names_larger_than_a_page()
 more_pages_than_the_cache_keeps()
 kills_and_readers()
 a_sheet_of_20_000_lines()
+a_fresh_export()
