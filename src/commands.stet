@@ -58,6 +58,19 @@ pub fn load(folder: Path, file: Path?) -> Text {
 }
 
 pub fn load_update(folder: Path, file: Path?) -> Text {
+  // An update has one commit, once all of it has been made, unless it has nothing to save.
+  claim index.Index.commit.calls.size <= 1
+  claim before index.Index.commit {
+    last update.make returned counts and counts.added + counts.changed > 0
+  }
+
+  claim if succeeds { update.make returned _ }
+  claim if succeeds {
+    after update.make returned counts {
+      counts.added + counts.changed == 0 or index.Index.commit returned _
+    }
+  }
+
   entries = read_entries(file)
   var opened = index.open_to_write(folder)
   update.Counts { added, changed, unchanged } = update.make(edit opened, entries)

@@ -138,6 +138,30 @@ pub type Outcome = added | changed | unchanged
 // Sets the value of the entry with exactly this name, or else adds one. So a name that only counts
 // as equal to an entry's is refused as taken, and never overwrites that entry.
 pub fn Index.put(edit self, entry: Entry) -> Outcome {
+  // No entry is lost: only one with exactly this name is removed, and then this one is added.
+  claim before Tree.remove(_, _, name) {
+    name == entry.name and last Index.find(_, name) returned some(found) and found.name == name
+  }
+
+  claim before Tree.insert(_, _, inserted) { inserted == entry }
+  claim if succeeds {
+    after Tree.remove returned _ { Tree.insert returned none }
+  }
+
+  claim if succeeds {
+    match result {
+      :added => Tree.remove never called and Tree.insert returned none
+      :changed => Tree.insert returned none
+        and any Index.find returned some(found) {
+          found.name == entry.name and found.value != entry.value
+        }
+      :unchanged => Tree.insert never called
+        and any Index.find returned some(found) { found == entry }
+    }
+  }
+
+  claim if old @progress() is not none { fails }
+
   @refuse_during_repair()
   if @find(entry.name) is some(stored) and stored.name == entry.name {
     if stored.value == entry.value { return :unchanged }
