@@ -32,6 +32,7 @@ a dash. If a NAME has a zero byte or is too long for a command line, write `-` i
 |-|-|
 | `create RULES [--page-size N]` | Makes an empty index, which keeps its own copy of the rules |
 | `add NAME VALUE`, `load [FILE]` | Adds an entry, or all or none of the lines `NAME<tab>VALUE` |
+| `load [FILE] --update` | Reads the same lines, adds the new names and changes the values of the others |
 | `set NAME VALUE`, `rename NAME NEW`, `delete NAME` | Changes the entry with exactly that name |
 | `get NAME`, `list` | Prints the entry whose name counts as equal to NAME, or all of them in order |
 | `equals RULES` | Prints a sheet of the entries whose names would be equal |
@@ -42,6 +43,18 @@ a dash. If a NAME has a zero byte or is too long for a command line, write `-` i
 It exits with 1 if a name isn't found or a request is refused, 2 for bad input or a file that can't
 be used, 3 if equal names need a decision, and 4 if the index is damaged. With `--salvage`,
 `get`, `list` and `rules` read what they can of a damaged index, but their answers may be wrong.
+
+## Updating from a fresh export
+`load --update` takes all of its lines or none. If a name is on several lines, the last one wins, and
+an entry with no line stays. Each name is counted once, by comparing its final value with the one
+that it had before.
+
+    $ printf 'Horak\t40\nZeman\t90\nHorak\t41\n' | recollate tmp/people load --update
+    0 added, 2 changed, 0 unchanged
+
+Like `set`, it only changes an entry by its exact name. Another spelling that counts as equal is
+refused, and so is any line during an unfinished repair. Changing all of half a million values took
+3 s, or 9 s with the smallest or largest pages, and running that again took 1 to 3 s.
 
 ## Deciding equal names on a sheet
 `equals` prints a line for each entry whose name would equal another's, and exits with 3 if there
@@ -119,6 +132,15 @@ that renames all of a million took 8 s and 550 MB.
   group that was found has an entry that no line deletes.
 - Decisions are only committed once they've all been made and the repair has begun.
 
+**Proved** about an update, for the lines that were read. That the tree finds, removes and inserts
+the right entry is only tested.
+- Each name is handled once, with its last line's value. If the update succeeds, none is skipped.
+- An entry is only replaced if it was found with exactly that name.
+- A name is counted as unchanged if it was found with that value, as changed if it was found with
+  another, and as added if it was inserted with nothing removed.
+- No line is accepted during an unfinished repair.
+- There's one commit, after every line has been accepted, or none if nothing was added or changed.
+
 **Proved** about files:
 - Only a commit, or finishing one after a crash, changes what a file holds. It saves its journal
   before it touches the pages, and removes it only after it has synced them. It writes only bytes
@@ -148,7 +170,9 @@ that renames all of a million took 8 s and 550 MB.
 - Writing and reading a sheet, that a good one is accepted, and which line of a bad one is reported.
   Generated sheets are compared with a slow model, and their moves and counts with those of an index
   where single commands made the same decisions.
+- That a good update is accepted, which line of a bad one is reported, and that running one again
+  changes nothing. Generated updates are compared with a slow model.
 - That nothing is lost or half made after a kill, a power cut or a disk failure, and that commands
   can run at once, on a simulated machine.
-- The built program on a million entries, on a sheet of 20,000 lines, and with real kills and
-  readers during a repair.
+- The built program on a million entries, on a sheet of 20,000 lines, on an update of half a million
+  names, and with real kills and readers during a repair.
