@@ -37,8 +37,8 @@
 - `load` reads a line with no tab as a name with an empty value. It drops a byte-order mark at the
   start of its input, and refuses a blank line.
 - An update goes by exact spellings. A line is refused if its name counts as equal to an entry's or an
-  earlier line's but is spelled otherwise, even if their values are the same.
-- An update that adds and changes nothing makes no commit. An empty one has no line to refuse, so it
+  earlier line's but is spelled otherwise, even if their values are the same (rule 4).
+- An update with nothing to add or change makes no commit. An empty one has no line to refuse, so it
   succeeds even during an unfinished repair.
 - A line of rules ends with LF or CR LF. A CR with more text after it is refused.
 - During a repair, `get`, `list` and `rules` go by the old rules until reinserting starts, and then
