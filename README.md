@@ -111,13 +111,18 @@ On half a million names, a repair that moves 8,000 took 0.8 s with a sheet of 20
 that renames all of a million took 8 s and 550 MB.
 
 ## What's proved, and what's tested
+The proofs about plans, sheets and updates rely on two things that are only tested:
+- The tree lists all its entries, finds, adds and removes the right one, and never overwrites an entry
+  with one whose name counts as equal.
+- A command reads every line of its sheet or update correctly, and passes them all to the proved code.
+
 **Proved** about sorting, for any table and name:
 - A name is read by the longest letters that the table lists, and its key has their numbers, level
   by level. In a key, a smaller number sorts first, whatever follows it, and an unlisted character
   sorts after any number.
 - The quick comparison that searches use gives the same answer as comparing whole keys.
 
-**Proved** about a plan, for whatever names a tree lists. That it lists them all is only tested.
+**Proved** about a repair's plan:
 - It's made from each name's key under the new rules.
 - The entries that it keeps are in order, and no other choice would lift out fewer.
 - Its groups of equal names include every pair with equal keys, and only such names, each once.
@@ -125,15 +130,14 @@ that renames all of a million took 8 s and 550 MB.
   name that each will follow. A preview only succeeds if it found no equal names.
 - A repair doesn't begin if two of the names have the same key under the new rules.
 
-**Proved** about a sheet, for the lines that were read from it:
+**Proved** about a sheet:
 - An entry is only deleted or renamed if a line says so, and it was found with exactly that line's
   name and value. All that's added is a renamed entry, with that value.
 - If a sheet is accepted, none of its deletes or renames is skipped. Nothing is deleted unless each
   group that was found has an entry that no line deletes.
 - Decisions are only committed once they've all been made and the repair has begun.
 
-**Proved** about an update, for the lines that were read. That the tree finds, removes and inserts
-the right entry is only tested.
+**Proved** about an update:
 - Each name is handled once, with its last line's value. If the update succeeds, none is skipped.
 - An entry is only replaced if it was found with exactly that name.
 - A name is counted as unchanged if it was found with that value, as changed if it was found with
@@ -144,24 +148,28 @@ the right entry is only tested.
 **Proved** about files:
 - Only a commit, or finishing one after a crash, changes what a file holds. It saves its journal
   before it touches the pages, and removes it only after it has synced them. It writes only bytes
-  that the journal has for that place, and takes an exclusive lock before it does.
+  that the journal has for that place, and takes an exclusive lock before it does. That it writes
+  all of them is only tested.
 - `equals` and a preview write to no file.
 
 **Checked as it runs:**
-- Each page's and journal's checksum, as it's read.
+- The checksum of each page and journal that a command uses. Only `check` tests every page's, so
+  another command can succeed on a damaged index.
 - That a leftover journal was written for these pages, by a fingerprint of them in the header. It's
   proved that such a journal is only written to the pages after that check has passed.
 - The whole tree's order under the new rules, at the switch to them. It's proved that a step only
   switches to the repair's new rules, that it then fails unless the tree that it leaves has passed
   that check, and that a failed step isn't committed.
-- That the pages add up to the fingerprint, which catches a page that was swapped for its own older
-  version, or a journal that was removed with its commit half made. It's proved that an index is only
-  opened after that check has passed, except to salvage it. Nothing can tell that the whole index
-  went back to an earlier commit.
+- That the checksums stored in the pages add up to the fingerprint. This catches a page that was
+  swapped for its own older version, or a journal that was removed with its commit half made, but not
+  damage inside a page. It's proved that an index is only opened after that check has passed, except
+  to salvage it. Nothing can tell that the whole index went back to an earlier commit.
 
 **Only tested:**
 - That those checks catch what they should, and pass a sound index.
-- That only `--salvage` asks to salvage an index, and that a writer notices if it's been overtaken.
+- That only `--salvage` asks to salvage an index.
+- That a writer notices if another has changed the index meanwhile. It doesn't notice in time if the
+  folder or its `pages` file is replaced, so only do that while no command is running (REVIEWS.md).
 - Reading rules, printing results, and that whole names sort as a slow model says.
 - The tree, adding, changing and deleting entries, and that a repair carries out its plan, even when
   it's resumed. On generated rules, each entry is looked up after every step, and the moves are
