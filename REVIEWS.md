@@ -92,3 +92,82 @@ These follow the rules as they're written, but could hurt a user.
   keeps them private.
 - **Two exports that are joined by `cat` keep the second one's byte-order mark,** as part of a name.
   An update then adds a name that looks just like the one that it was meant to change.
+
+## 2027-01-08, a second review, of 1ae37c1
+Two more bugs, both in what a sound index costs. No lost entry, wrong answer or panic was found. The
+code is the same as in the first review, so its bugs 1 to 3 stand, and the numbers go on from there.
+
+### What was tried, and held
+- 17,600 imitated power cuts during `create`, `load`, updates and repairs: a real kill at each sync,
+  after which a random part of the unsynced 512-byte sectors of `pages` was dropped. About half began
+  from an index that a build of 876a4d1 or 5970a04 had made, and 4,200 had that build's journal too.
+  Losing a change to the folder itself, such as a rename, wasn't imitated.
+- A disk error at each of 407 system calls of an update, a `rename` and a repair with a sheet. Each
+  left the change whole or unmade, and it was made whenever the message called it safe.
+- 2,400 files with a flipped bit, a zeroed page or two swapped pages, from each phase of a repair.
+  Every reading command gave the right answer or exited with 4, and `check` noticed each change.
+- Closed and full standard streams, rules from a pipe or a link, folders that are named like commands
+  or aren't UTF-8, a folder with a `journal` or `pages` of its own, and an index inside another.
+  A `pages` that links out of its folder is refused.
+
+### Bugs
+#### 4. After one long value, each entry can take a whole page: 9 MB of lines make a 2 GB index
+**Input:** an entry with a 5 KB value, and then an export that lists the newest name first.
+
+    recollate ix create examples/old.rules
+    recollate ix add order0000000 "$(printf %05000d 0)"
+    seq -f 'order%07g' 500000 -1 1 | sed 's/$/\tpaid/' | recollate ix load --update
+
+**Right answer:** about what the same lines cost in ascending order, which is 1.3 s, 150 MB of memory
+and a file of 20 MB. NOTES.md says that a value has no limit on its size, and no order is asked for.
+
+**What it did:** took 15 s and 4 GB of memory, and left a `pages` of 2,066,305,024 bytes. A `get` then
+takes 0.44 s in place of 0.01 s, and the file never shrinks. Plain `load` does the same. With a value
+of 3,000 bytes, the file is 39 MB. With `--page-size 65536` and a value of 70,000 bytes, just 30,000
+lines took 3.8 GB of memory and made a 2 GB file. Half a million would need about 60 GB of memory at
+that rate, so that wasn't run.
+
+A repair can do it too, to an index that was loaded in ascending order:
+
+    for i in 0 1 2 3 4 5 6 7 8 9; do echo "$i $((10 - i))"; done > down.rules
+    recollate iy create examples/old.rules
+    (printf 'a1\t%05000d\na2\n' 0; seq -f 'order%07g' 500000 | sed 's/$/\tpaid/') | recollate iy load
+    recollate iy repair down.rules
+
+The file grew from 20 MB to 2,087 MB, or to 59 MB with a value of 3,000 bytes. NOTES.md says that "a
+repair needs room for two copies of the lifted entries", and that one that fills the disk keeps the
+index read-only.
+
+#### 5. A repair takes two minutes if many of the table's letters start with the same character
+**Input:** Korean names in decomposed form (NFD), with a table that lists both spellings of each
+syllable, as NOTES.md advises. This script writes the files:
+
+    import random, unicodedata as u
+    random.seed(1)
+    S = [chr(c) for c in range(0xac00, 0xd7a4)]
+    names = dict.fromkeys("".join(random.choices(S, k=3)) for _ in range(500000))
+    for f in "NFC", "NFD":
+        open(f + ".tsv", "w").writelines(u.normalize(f, n) + "\t1\n" for n in names)
+    for f, order in ("a", S), ("b", sorted(S, key=lambda s: ord(s) % 588)):
+        open(f + ".rules", "w").writelines(
+            f"{t} {i + 1}.1.1\n" for i, s in enumerate(order) for t in (s, u.normalize("NFD", s)))
+
+Then run `recollate ix create a.rules; recollate ix load NFD.tsv; recollate ix repair b.rules`.
+
+**Right answer:** seconds. With NFC.tsv, which has the same names and needs the same moves, the repair
+takes 15 s. README.md gives 23 s for scattering twice as many names.
+
+**What it did:** took 120 s, during which changes have to wait. The result was reported as usual. On
+a similar list, changing to the North Korean order of letters took 124 s, against 14 s. An update
+that changes nothing took 22 s, against 4 s.
+
+### For the owner to decide
+- **`--stdin` is ignored for a VALUE or a NEW, and the dash is stored.**
+  `echo long value | recollate ix set Adams - --stdin` overwrites Adams's value with `-`, and exits
+  with 0. `rename Adams - --stdin` names the entry `-`. README.md only offers `--stdin` for NAME.
+  Should it be refused when NAME isn't `-`?
+- **`--salvage` gets nothing if the journal is damaged, or the header page's padding is,** though
+  every entry's page is sound. `printf x > ix/journal` shows the first. A byte changed at offset 2,000
+  of `pages` shows the second. Should the cure for bug 1 cover these too?
+- **A copy that's made of hard links isn't a backup.** After `cp -al ix ix.bak`, a `delete` in `ix`
+  deletes from `ix.bak` too, since pages are changed in place. Should README.md say how to back up?
