@@ -43,3 +43,91 @@ test "an index that's restored during an update is left alone" {
 
   expect list("ix", false) == "b\t2\n"
 }
+
+// What someone may do to `ix`, usually to put `new` in its place.
+type Swap =
+  | folder_removed
+  | folder_removed_and_replaced
+  | folder_moved
+  | folder_moved_and_replaced
+  | folder_replaced_around_pages
+  | pages_removed
+  | pages_replaced
+  | pages_overwritten
+
+fn Swap.make(self) {
+  match self {
+    :folder_removed => io.remove_tree("ix")
+    :folder_removed_and_replaced => {
+      io.remove_tree("ix")
+      io.rename("new", "ix")
+    }
+    :folder_moved => io.rename("ix", "aside")
+    :folder_moved_and_replaced => {
+      io.rename("ix", "aside")
+      io.rename("new", "ix")
+    }
+    :folder_replaced_around_pages => {
+      Swap.folder_moved_and_replaced.make()
+      io.rename("aside/pages", "ix/pages")
+    }
+    :pages_removed => io.remove("ix/pages")
+    :pages_replaced => io.rename("new/pages", "ix/pages")
+    :pages_overwritten => {
+      file = io.open_to_write("ix/pages")
+      file.resize(0)
+      file.write_at(0, io.read("new/pages"))
+    }
+  }
+}
+
+test "however its index is replaced, a writer that has begun its work changes no file" {
+  create_with("ix", "a\nb\nc\nd\ne\nf\ng\nh\n")
+  create_with("new", each("b\t2\n", "s\nt\nu\nv\nw\nx\ny\nz\n"))
+  swap = each(Swap.all)
+  has_read_its_pages = each(true, false)
+  var files = copy Fs.files
+  expect change("ix", (edit opened) => {
+    if has_read_its_pages { _ = opened.find("h") }
+    swap.make()
+    files = copy Fs.files
+    opened.add(Entry { name: "i", value: "" })
+  }) fails Overtaken {}
+
+  expect Fs.files == files
+}
+
+test "a writer that was waiting as its index was replaced finishes neither one's journal" {
+  folders: List<Path> = ["ix", "new"]
+  for folder in folders {
+    create_with(folder, "a\t1\n")
+    if each(false, true) {
+      Disk.syncs_before_failure = 2  // These save the journal.
+      expect change(folder, (edit opened) => opened.delete("a")) fails journal.OnlyJournaled { .. }
+      Disk.syncs_before_failure = none
+    }
+  }
+
+  // It has yet to read the pages, so it takes new contents of the same file for its own.
+  swap = each(Swap.all.filter(swap => swap is not :pages_overwritten))
+  var files = copy Fs.files
+  lock = if each(false, true) { io.lock("ix/pages") } else { io.lock("ix/writer.lock") }
+  expect_overtaken(
+    lock,
+    () => run_repair("ix", none, none, 1, none),
+    () => {
+      swap.make()
+      files = copy Fs.files
+    },
+  )
+
+  expect Fs.files == files
+}
+
+test "an index that arrives while another is being created isn't overwritten" {
+  create_with("new", "b\t2\n")
+  var created = pages.create("ix", 64)
+  each(Swap.folder_removed_and_replaced, :folder_moved_and_replaced, :pages_replaced).make()
+  expect created.commit() fails Overtaken {}
+  expect list("ix", false) == "b\t2\n"
+}

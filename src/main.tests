@@ -1,5 +1,6 @@
 // These tests run the real main on a simulated machine.
 import random
+import sim
 import tasks
 import server/scenarios {
   CommandResult, check_all_or_nothing, check_concurrent, main_host, power_loss, read_file_bytes,
@@ -809,5 +810,51 @@ test "an update and another command act as if one ran after the other" with scen
     command = "ix load export --update"
     other = each("ix set d 0", "ix add B 0", "ix repair new --steps 0", "ix list", command)
     check_concurrent(command, other, reads: ["ix list", "ix check"])
+  })
+}
+
+fn move_folder(from: Path, to: Path) {
+  main_host().edit_disk((edit disk) => {
+    with Fs = edit disk { expect Fs.rename(:path(from), :path(to)) is :done }
+  })
+}
+
+const overtaken_message =
+  "another program changed the index meanwhile, or replaced it, so run this command again"
+
+test "whenever a writer's folder is swapped, even in a commit, both indexes stay sound"
+    with scenarios {
+  (setup, command) = each(("status", "add b 0"), ("repair new --steps 0", "repair --steps 2"))
+  is_killed = each(false, true)
+  with_sample(() => {
+    _ = output_of("ix {setup}")
+    mine = saved_pages()
+    write_file("backup/pages", mine)
+
+    // Its first operation opens the pages, which makes them its own.
+    for operation in 2..1000 {
+      (outcome, swapped) = sim.pause_at_file_operation(
+        operation,
+        1m,
+        () => run_command("ix {command}"),
+        _ => {
+          move_folder("ix", "aside")
+          move_folder("backup", "ix")
+          if is_killed { scenarios.kill() }
+        },
+      )
+
+      if swapped is none { return }
+      expect saved_pages() == mine and read_file_bytes("ix/journal") is none
+      expect is_killed or outcome.exit_code == 0 or outcome == failure(1, overtaken_message)
+      _ = output_of("aside check")
+
+      move_folder("ix", "backup")
+      move_folder("aside", "ix")
+      main_host().edit_disk((edit disk) => _ = disk.files.swap_remove("ix/journal"))
+      write_file("ix/pages", mine)
+    }
+
+    panic("some of the command's file operations weren't tried")
   })
 }
