@@ -23,6 +23,7 @@
    all are made and it has.
 10. An update is made whole or not at all.
 11. Running a successful update again adds nothing and changes nothing.
+12. A writer never commits to an index that replaced its own before that commit began.
 
 ## Other rules that a user would notice
 - Every index is unique: no two of its names count as equal.
@@ -63,8 +64,9 @@
   change, or a repair's step, is made whole or not at all, so look before you repeat it.
 - A command waits for another without a limit, and says so on standard error after 10 seconds.
 - `writer.lock` stays in the folder, and is never stale. If it's removed while a command runs, two
-  writers can get in. The one that's overtaken commits nothing more. It exits with 1, or with 4 if
-  the pages changed as it read them, though the index is sound.
+  writers can get in. The one that's overtaken commits nothing more, and exits with 1.
+- A writer takes a `pages` that was overwritten in place, as by `cp`, for its own if it had yet to
+  read it, or if the new bytes are the same as the old.
 - A repair needs room for two copies of the lifted entries. Freed pages are used again, but the file
   never shrinks.
 - A `journal` that was written for other pages is damage: every command exits with 4, and leaves both

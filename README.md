@@ -82,6 +82,15 @@ fault. If one fails, or names would still be equal (exit 3), no decision is made
 | 1 | It deletes from a group whose other entries are all deleted too |
 | 1 | By the rules in force, its NEW would equal another entry's name once all decisions are made. So entries may swap names, or take a deleted one's |
 
+## Replacing an index
+To restore a backup, replace the whole folder, as in `mv ix ix.old; mv new ix`. If a writer's folder
+or its `pages` is replaced or removed before a commit begins, the writer commits nothing more, and
+exits with 1. A commit that has already begun stays with the old folder, wherever that's moved, so the
+command may succeed though the new index doesn't have its change.
+
+Replacing only `pages`, or copying files into the folder, isn't safe during a commit. The commit may
+write over a copy, or a kill may leave its `journal` beside the new pages, to be moved away by hand.
+
 ## Rules
 Each line has a letter and its weight, which is a number for each level. Names are compared by the
 first numbers of all their letters, then by the second, and so on. They're equal if all levels tie.
@@ -157,6 +166,8 @@ The proofs about plans, sheets and updates rely on two things that are only test
   another command can succeed on a damaged index.
 - That a leftover journal was written for these pages, by a fingerprint of them in the header. It's
   proved that such a journal is only written to the pages after that check has passed.
+- That INDEX still leads to the writer's own folder and `pages`. It's proved that each commit, and
+  finishing one after a crash, passes that check after its last wait for a lock and before it writes.
 - The whole tree's order under the new rules, at the switch to them. It's proved that a step only
   switches to the repair's new rules, that it then fails unless the tree that it leaves has passed
   that check, and that a failed step isn't committed.
@@ -168,8 +179,8 @@ The proofs about plans, sheets and updates rely on two things that are only test
 **Only tested:**
 - That those checks catch what they should, and pass a sound index.
 - That only `--salvage` asks to salvage an index.
-- That a writer notices if another has changed the index meanwhile. It doesn't notice in time if the
-  folder or its `pages` file is replaced, so only do that while no command is running (REVIEWS.md).
+- That a writer notices if another has changed the index meanwhile, or if its pages were overwritten,
+  and that a commit stays with a folder that's moved.
 - Reading rules, printing results, and that whole names sort as a slow model says.
 - The tree, adding, changing and deleting entries, and that a repair carries out its plan, even when
   it's resumed. On generated rules, each entry is looked up after every step, and the moves are

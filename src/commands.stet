@@ -3,6 +3,7 @@
 import io
 import json
 import ./collation { Rules }
+import ./damage { Damaged }
 import ./decisions
 import ./index { Index, Refusal, RefusedLine }
 import ./journal
@@ -22,12 +23,22 @@ pub fn create(folder: Path, rules_file: Path, page_size: PageSize) -> Text {
   ""
 }
 
-// Makes a change that's all or nothing, and has no output.
-pub fn change<E>(folder: Path, make: fn(edit Index) fails E) -> Text {
+// Pages that are overwritten while a writer reads them can look damaged, though the index is sound.
+fn with_writer<E>(folder: Path, work: fn(edit Index) -> Text fails E | Damaged) -> Text {
   var opened = index.open_to_write(folder)
-  make(edit opened)
-  opened.commit()
-  ""
+  work(edit opened) catch Damaged(damage) {
+    opened.refuse_if_overtaken()
+    fail damage
+  }
+}
+
+// Makes a change that's all or nothing, and has no output.
+pub fn change<E>(folder: Path, make: fn(edit Index) fails E | Damaged) -> Text {
+  with_writer(folder, (edit opened) => {
+    make(edit opened)
+    opened.commit()
+    ""
+  })
 }
 
 pub data UnreadableLine { line_number: Int, problem: lines.BadEntry }
@@ -72,11 +83,12 @@ pub fn load_update(folder: Path, file: Path?) -> Text {
   }
 
   entries = read_entries(file)
-  var opened = index.open_to_write(folder)
-  update.Counts { added, changed, unchanged } = update.make(edit opened, entries)
-  if added > 0 or changed > 0 { opened.commit() }
-  "{added.with_commas()} added, {changed.with_commas()} changed, "
-    + "{unchanged.with_commas()} unchanged\n"
+  with_writer(folder, (edit opened) => {
+    update.Counts { added, changed, unchanged } = update.make(edit opened, entries)
+    if added > 0 or changed > 0 { opened.commit() } else { opened.refuse_if_overtaken() }
+    "{added.with_commas()} added, {changed.with_commas()} changed, "
+      + "{unchanged.with_commas()} unchanged\n"
+  })
 }
 
 fn count_entries(count: Int) -> Text { count.with_noun("entry", "entries") }
@@ -199,29 +211,31 @@ pub fn run_repair(
   if sheet_file is not none and rules_file is none { fail SheetWithoutRules {} }
   table = rules_file.map(file => read_rules(file))
   edited = sheet_file.map(file => read_sheet(file))
-  var opened = index.open_to_write(folder)
-  if table is some(new_table) {
-    // The decisions go in the commit that begins the repair, so they're dropped if it can't begin.
-    if edited is some(given) {
-      decisions.make(edit opened, given.decisions, Rules(new_table))
+  with_writer(folder, (edit opened) => {
+    if table is some(new_table) {
+      // The decisions go in the commit that begins the repair, so they're dropped if it can't
+      // begin.
+      if edited is some(given) {
+        decisions.make(edit opened, given.decisions, Rules(new_table))
+      }
+
+      has_begun = opened.begin_repair(new_table) catch EqualNames(stop) {
+        fail NeedsDecision { output: list_groups(stop.groups), group_count: stop.groups.size }
+      }
+
+      if has_begun { commit_step(edit opened) }
     }
 
-    has_begun = opened.begin_repair(new_table) catch EqualNames(stop) {
-      fail NeedsDecision { output: list_groups(stop.groups), group_count: stop.groups.size }
+    counts = count_decisions(edited)
+    var progress = opened.progress() else return "{counts}there's nothing to repair\n", steps = 0
+    while progress.phase is not :finished and max_steps != steps {
+      progress = opened.repair_step(step_size)
+      commit_step(edit opened)
+      steps += 1
     }
 
-    if has_begun { commit_step(edit opened) }
-  }
-
-  counts = count_decisions(edited)
-  var progress = opened.progress() else return "{counts}there's nothing to repair\n", steps = 0
-  while progress.phase is not :finished and max_steps != steps {
-    progress = opened.repair_step(step_size)
-    commit_step(edit opened)
-    steps += 1
-  }
-
-  counts + describe(progress)
+    counts + describe(progress)
+  })
 }
 
 // A step is safe in the journal, but it wasn't the repair's last.

@@ -71,6 +71,8 @@ pub fn Index.commit(edit self) {
   @store.commit()
 }
 
+pub fn Index.refuse_if_overtaken(self) { @store.file.refuse_if_overtaken() }
+
 // The rules in force.
 pub fn Index.rules(self) -> read Rules { @main.rules }
 

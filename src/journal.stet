@@ -1,5 +1,8 @@
 // Makes several writes to a file all or nothing. They're saved whole in a journal before the file
 // is touched, so after a crash they can simply be made again.
+//
+// The journal is reached through an open folder, and never by a path, so that it stays with its
+// file if the folder is moved or replaced.
 import bytes { Bytes }
 import crc
 import io
@@ -13,22 +16,25 @@ Change is Bytes { is_saved = true }
 // The change is safe in the journal and counts as made, but the file doesn't have all of it yet.
 pub data OnlyJournaled { cause: io.Error }
 
+const name = "journal"
 const checksum_size = 4
 
+pub fn exists(folder: io.Folder) -> Bool { folder.exists(name) }
+
 // Returns the change that a crash or a failure left unfinished, if there is one.
-pub fn unfinished(journal: Path) -> Change? {
-  saved = io.read(journal) catch io.Error { reason: :missing, .. } { return none }
+pub fn unfinished(folder: io.Folder) -> Change? {
+  saved = folder.read(name) catch io.Error { reason: :missing, .. } { return none }
   decode(saved) else fail Damaged { problem: "the journal fails its checksum" }
 }
 
-pub fn save(journal: Path, change: Change) { io.save(journal, encode(change)) }
+pub fn save(folder: io.Folder, change: Change) { folder.save(name, encode(change)) }
 
 // An unfinished change goes through all of this again, as its journal may never have been synced.
-pub fn commit(journal: Path, file: io.File, change: Change) {
+pub fn commit(folder: io.Folder, file: io.File, change: Change) {
   // The file isn't touched until the journal is safe, and the journal stays until the file is.
-  claim before io.File.resize { io.save returned _ }
-  claim before io.File.write_at { io.save returned _ }
-  claim before io.remove { io.File.sync returned _ }
+  claim before io.File.resize { io.Folder.save returned _ }
+  claim before io.File.write_at { io.Folder.save returned _ }
+  claim before io.Folder.remove { io.File.sync returned _ }
   claim before io.File.write_at { io.File.sync never called }
   claim before io.File.resize { io.File.write_at never called and io.File.sync never called }
   claim if succeeds { io.File.sync returned _ }
@@ -40,7 +46,7 @@ pub fn commit(journal: Path, file: io.File, change: Change) {
       and journaled == written
   }
 
-  save(journal, change)
+  save(folder, change)
   {
     // New blocks whose sync once failed can stay unwritable until they've been cut off.
     file.resize(change.old_size)
@@ -48,7 +54,7 @@ pub fn commit(journal: Path, file: io.File, change: Change) {
     file.sync()
 
     // If a power cut brings the journal back, making the same writes again does no harm.
-    io.remove(journal, durable: false)
+    folder.remove(name, durable: false)
   } catch cause {
     fail OnlyJournaled { cause }
   }

@@ -6,12 +6,14 @@ fn sample_change() -> Change {
   Change { old_size: 4, writes: Map.of_pairs([(0, copy "AB".bytes), (4, copy "EF".bytes)]) }
 }
 
-fn commit_to_file(change: Change) { commit("journal", io.open_to_write("file"), change) }
+fn here() -> io.Folder { io.Folder.open_to_edit(".") }
+
+fn commit_to_file(change: Change) { commit(here(), io.open_to_write("file"), change) }
 
 test "a change is written, and leaves no journal" {
   io.save("file", "abcd")
   commit_to_file(sample_change())
-  expect io.read_text("file") == "ABcdEF" and unfinished("journal") is none
+  expect io.read_text("file") == "ABcdEF" and unfinished(here()) is none
 }
 
 test "after a power cut at any point, the file is old or new, and new if that was promised" {
@@ -21,7 +23,7 @@ test "after a power cut at any point, the file is old or new, and new if that wa
   commit_to_file(sample_change()) catch e { is_promised = e is OnlyJournaled(_) }
   Disk.restart(each(0..10))
 
-  if unfinished("journal") is some(change) { commit_to_file(change) }
+  if unfinished(here()) is some(change) { commit_to_file(change) }
   text = io.read_text("file")
   expect text == "ABcdEF" or (text == "abcd" and not is_promised)
 }
@@ -31,5 +33,5 @@ test "a journal that's changed or cut short is reported" (position: u8, is_cut: 
   at = Int(position) % saved.size
   if is_cut { saved.truncate(at) } else { saved[at] ^= 1 }
   io.save("journal", saved)
-  expect unfinished("journal") fails Damaged { .. }
+  expect unfinished(here()) fails Damaged { .. }
 }

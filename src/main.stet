@@ -26,7 +26,10 @@ claim never uses files except [
   journal.commit,
   io.make_folders,
   io.open_to_write,
+  io.Folder.open_to_edit,
+  io.Folder.open_to_write,
   io.lock,
+  io.Folder.lock,
   io.File.lock,
   io.File.unlock,
 ]
@@ -206,7 +209,10 @@ fn main() -> u8 {
       pages.OpenError(:exists) => report(refused, "there's already an index in {folder}")
       pages.OpenError(:no_index) => report(could_not_run, "there's no index in {folder}")
       pages.Overtaken(_) => {
-        report(refused, "another program changed the index meanwhile, so run this command again")
+        report(
+          refused,
+          "another program changed the index meanwhile, or replaced it, so run this command again",
+        )
       }
       lines.BadEntry(bad) => report(could_not_run, bad.message)
       commands.UnreadableLine(bad) => {

@@ -18,7 +18,8 @@ pub const no_page: PageId = 0
 
 pub type OpenError = no_index | exists
 
-// The pages have changed since this writer opened them, so its commit wasn't made.
+// The index was changed, replaced or removed after this writer opened it, so its commit wasn't
+// made.
 pub data Overtaken {}
 
 const magic = "recoll01"
@@ -37,29 +38,32 @@ data Header {
   previous: Fingerprint? = none,  // The one from before the commit that wrote this header.
 }
 
+// `folder` is where `path` led when the writer began. The lock is held until this is dropped.
+type Writer { path: Path, folder: io.Folder, _lock: io.File }
+
 // `staged` has whole pages by their offsets: for a writer its next commit, and for a reader a
-// commit that's only in the journal. A writer's `_writer_lock` is held until this is dropped.
+// commit that's only in the journal.
 pub type Pages {
-  folder: Path,
   file: io.File?,  // The first commit makes it.
-  _writer_lock: io.File?,
+  writer: Writer?,
   header: Header,
   saved_size: Size,
+  saved_fingerprint: Fingerprint? = none,
   staged: Map<Size, List<u8>> = Map(),
 }
 
 // Nothing is there for others to open until the first commit.
 pub fn create(folder: Path, page_size: PageSize) -> Pages {
   io.make_folders(folder)
-  lock = become_writer(folder)
+  writer = become_writer(folder)
   if io.exists("{folder}/pages") {
-    _ = recover(folder, io.open_to_write("{folder}/pages", create: false))
+    _ = recover(writer, io.open_to_write("{folder}/pages", create: false))
     fail OpenError.exists
   }
 
   refuse_lone_journal(folder)
   header = Header { page_size, page_count: 1, first_free: no_page }
-  Pages { folder, file: none, _writer_lock: lock, header, saved_size: 0 }
+  Pages { file: none, writer, header, saved_size: 0 }
 }
 
 pub fn open_to_write(folder: Path) -> Pages {
@@ -79,9 +83,9 @@ fn open_and_recover(folder: Path) -> Pages {
     fail OpenError.no_index
   }
 
-  lock = become_writer(folder)
-  header = recover(folder, file)
-  Pages { folder, saved_size: file.size(), file, _writer_lock: lock, header }
+  writer = become_writer(folder)
+  header = recover(writer, file)
+  Pages { saved_size: file.size(), saved_fingerprint: header.fingerprint, file, writer, header }
 }
 
 // The pages stay as they are until the result is dropped. This writes nothing, even after a crash.
@@ -91,42 +95,54 @@ pub fn open_to_read(folder: Path) -> Pages {
     fail OpenError.no_index
   }
 
-  lock_in_turn(folder, file, shared: true)
-  unfinished = unfinished_commit(folder, file)
+  lock_in_turn(io.lock("{folder}/"), file, shared: true)
+  unfinished = unfinished_commit(io.Folder.open_to_read(folder), file)
   header = if unfinished is some(change) { header_in_journal(change) } else { read_header(file) }
   staged = unfinished?.writes else Map()
-  Pages { folder, saved_size: file.size(), file, _writer_lock: none, header, staged }
+  Pages { saved_size: file.size(), file, writer: none, header, staged }
 }
 
 // Only the first commit's journal comes before the file. The file is looked for last, since other
 // commands may have made it, and begun a later commit, since the caller found it missing.
 fn refuse_lone_journal(folder: Path) {
-  change = journal.unfinished("{folder}/journal") else return
+  opened = io.Folder.open_to_read(folder) catch io.Error { reason: :missing, .. } { return }
+  change = journal.unfinished(opened) else return
   if change.old_size > 0 and not io.exists("{folder}/pages") {
     fail Damaged { problem: "there's a journal, but its pages are missing" }
   }
 }
 
 // Waits for any other writer.
-fn become_writer(folder: Path) -> io.File {
-  lock = io.open_to_write("{folder}/writer.lock", durable: false)
+fn become_writer(path: Path) -> Writer {
+  folder = io.Folder.open_to_edit(path)
+  lock = folder.open_to_write("writer.lock", durable: false)
   lock.lock()
-  lock
+  Writer { path, folder, _lock: lock }
 }
 
+// True if the path still leads to this writer's folder, and to its pages, or to none if it has yet
+// to make them. Both are open, so nothing else can have been given their identities.
+fn Writer.is_in_place(self, pages: io.Stat?) -> Bool {
+  identity(io.stat(@path)) == identity(@folder.stat())
+    and identity(io.stat("{@path}/pages")) == identity(pages)
+}
+
+fn identity(stat: io.Stat?) -> (Int, Int)? { stat.map(found => (found.device, found.inode)) }
+
 // Finishes a commit that the last writer left.
-fn recover(folder: Path, file: io.File) -> Header {
+fn recover(writer: Writer, file: io.File) -> Header {
   // A journal is only written to a file that it has been found to belong to.
   claim before journal.commit(_, _, written) {
     last is_written_for(tested, _) returned true and identical(tested, written)
   }
 
-  claim before journal.commit { has_file_to_itself() }
+  claim before journal.commit { has_file_to_itself() and is_still_its_own() }
 
-  lock_in_turn(folder, file)
-  if unfinished_commit(folder, file) is some(change) {
+  lock_in_turn(writer.folder.lock(), file)
+  if not writer.is_in_place(file.stat()) { fail Overtaken {} }
+  if unfinished_commit(writer.folder, file) is some(change) {
     // The journaled change is an earlier command's, so don't let a failure suggest otherwise.
-    journal.commit("{folder}/journal", file, change) catch journal.OnlyJournaled(failed) {
+    journal.commit(writer.folder, file, change) catch journal.OnlyJournaled(failed) {
       fail failed.cause
     }
   }
@@ -136,8 +152,8 @@ fn recover(folder: Path, file: io.File) -> Header {
   header
 }
 
-fn unfinished_commit(folder: Path, file: io.File) -> journal.Change? {
-  change = try journal.unfinished("{folder}/journal")
+fn unfinished_commit(folder: io.Folder, file: io.File) -> journal.Change? {
+  change = try journal.unfinished(folder)
   if not is_written_for(change, file) {
     fail Damaged { problem: "the journal was written for other pages than these" }
   }
@@ -163,8 +179,7 @@ fn is_written_for(change: journal.Change, file: io.File) -> Bool {
 
 // Locks aren't granted in order, so whoever waits for the file holds the folder's lock meanwhile.
 // That stops a repair from taking the file again and again ahead of a reader, and the reverse.
-fn lock_in_turn(folder: Path, file: io.File, shared: Bool = false) {
-  _turn = io.lock("{folder}/")
+fn lock_in_turn(take _turn: io.Lock, file: io.File, shared: Bool = false) {
   file.lock(shared: shared)
 }
 
@@ -172,37 +187,63 @@ spec fn has_file_to_itself() -> Bool {
   (last io.File.lock(_, _, is_shared) returned _ and not is_shared) and io.File.unlock never called
 }
 
-// A second writer gets in if someone takes `writer.lock` for a leftover, and removes it.
-fn has_changed_since(folder: Path, file: io.File, seen: Fingerprint?) -> Bool {
-  io.exists("{folder}/journal") or header_in_file(file).fingerprint != seen
+// An index may be replaced during a wait for its lock, so only a later look counts.
+spec fn is_still_its_own() -> Bool {
+  last Writer.is_in_place returned true
+    and after io.File.lock returned _ { Writer.is_in_place returned true }
+}
+
+// Fails with Overtaken unless the index is where this writer found it, and as this writer left it.
+pub fn Pages.refuse_if_overtaken(self) {
+  if not writer_of(@writer).is_in_place(@file?.stat()) or @has_other_commit() { fail Overtaken {} }
+}
+
+// Pages may be copied over these, and a second writer gets in if someone takes `writer.lock` for a
+// leftover, and removes it.
+fn Pages.has_other_commit(self) -> Bool {
+  file = @file else return false
+  if file.size() != @saved_size { return true }
+  @saved_size > 0
+    and (journal.exists(writer_of(@writer).folder)
+      or header_in_file(file).fingerprint != @saved_fingerprint)
+}
+
+fn writer_of(writer: read Writer?) -> read Writer {
+  writer else panic("the pages were opened to write")
 }
 
 // The journal comes first, so an empty file without one is always damage, and never a crash's
 // doing.
-fn create_file(folder: Path, first_change: journal.Change) -> io.File {
-  claim before io.open_to_write { journal.save returned _ }
+fn create_file(folder: io.Folder, first_change: journal.Change) -> io.File {
+  claim before io.Folder.open_to_write { journal.save returned _ }
 
-  journal.save("{folder}/journal", first_change)
-  io.open_to_write("{folder}/pages")
+  journal.save(folder, first_change)
+  folder.open_to_write("pages")
 }
 
 // After a failure, the pages have to be dropped, which unlocks them, and opened again.
 pub fn Pages.commit(edit self) {
-  require @_writer_lock is not none
+  require @writer is not none
   claim before journal.commit { has_file_to_itself() }
+  claim before journal.save { is_still_its_own() }
 
   @header.previous = @header.fingerprint
   @header.fingerprint = @next_fingerprint()
   @stage(0, encode_header(@header))
   change = journal.Change { old_size: @saved_size, writes: replace(edit @staged, Map()) }
-  if @file is none { @file = create_file(@folder, change) }
+  folder = writer_of(@writer).folder
+  if @file is none {
+    @refuse_if_overtaken()
+    @file = create_file(folder, change)
+  }
 
   file = saved_file(@file)
-  lock_in_turn(@folder, file)
-  if @saved_size > 0 and has_changed_since(@folder, file, @header.previous) { fail Overtaken {} }
-  journal.commit("{@folder}/journal", file, change)
+  lock_in_turn(folder.lock(), file)
+  @refuse_if_overtaken()
+  journal.commit(folder, file, change)
   file.unlock() catch cause { fail journal.OnlyJournaled { cause } }
   @saved_size = @header.page_count * @header.page_size
+  @saved_fingerprint = @header.fingerprint
 }
 
 // The fingerprint that the file will have once the staged pages are in it.

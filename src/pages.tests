@@ -242,9 +242,10 @@ test "a journal is used with its own pages, whatever became of their header" {
 test "a journal from before there were fingerprints is only used with pages that have none" {
   create_with(["one"])
   leave_journal(1, "two")
-  var change = journal.unfinished("index/journal") else panic("a journal was left")
+  folder = io.Folder.open_to_edit("index")
+  var change = journal.unfinished(folder) else panic("a journal was left")
   change.writes[0] = early_header(change.writes.get(0) else panic("a commit has a header"))
-  journal.save("index/journal", change)
+  journal.save(folder, change)
   expect_refused(other_pages)
 
   remove_fingerprint()
