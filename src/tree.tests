@@ -1,3 +1,4 @@
+import io
 import random
 import system { FakeDisk }
 import ./check
@@ -133,4 +134,21 @@ test "a discarded tree leaves every page free" {
   create(edit store, rules_from("a 1")).discard(edit store)
   store.commit()
   check.check_pages(store, [])
+}
+
+fn pages_for(entries: [Entry], page_size: pages.PageSize) -> Int {
+  var store = Store(pages.create("index", page_size)), tree = create(edit store, rules_from(""))
+  for entry in entries { expect tree.insert(edit store, entry) is none }
+  store.commit()
+  tree.expect_sound(store)
+  io.remove_tree("index")
+  store.file.count()
+}
+
+fn order(number: Int) -> Entry { Entry { name: "order{number.zero_pad(7)}", value: "paid" } }
+
+test "entries that arrive in descending order after a long value still share pages" {
+  orders = List.filled_by(2000, n => order(2000 - n))
+  long = Entry { name: order(0).name, value: "0".repeat(each(5000, 4000, 3000)) }
+  expect pages_for([long] + orders, 4096) <= pages_for(orders, 4096) + 2
 }
