@@ -152,3 +152,52 @@ test "entries that arrive in descending order after a long value still share pag
   long = Entry { name: order(0).name, value: "0".repeat(each(5000, 4000, 3000)) }
   expect pages_for([long] + orders, 4096) <= pages_for(orders, 4096) + 2
 }
+
+type Arrival = ascending | descending | inward | outward | scattered
+
+fn Arrival.numbers(self, count: Size) -> List<Int> {
+  List.filled_by(count, n => Int(n)).sorted_by(n => match self {
+    :ascending => n
+    :descending => -n
+    :inward => -(n - count / 2).abs()
+    :outward => (n - count / 2).abs()
+    :scattered => n * n * 7919 % 1009
+  })
+}
+
+// Two names that differ only at their ends need a third copy, as the branch key between them.
+table LongPart | copies: Int {
+  value        | 1
+  name         | 1
+  twin_names   | 3
+}
+
+fn LongPart.entries(self, start: Str, size: Size) -> List<Entry> {
+  filler = "x".repeat(size)
+  match self {
+    :value => [Entry { name: start, value: filler }]
+    :name => [Entry { name: "{start}{filler}", value: "" }]
+    :twin_names => [1, 2].map(twin => Entry { name: "{start}{filler}{twin}", value: "" })
+  }
+}
+
+type SmallPageSize = Int where 64 <= it <= 512
+type LongParts = List<LongPart> where 1 <= it.size <= 3
+
+test "long names and values cost about their own size, in any order" (
+  page_size: SmallPageSize,
+  arrival: Arrival,
+  parts: LongParts,
+  seed: u64,
+) {
+  var rng = random.new(seed), long = List<Entry>(), own_pages = 0
+  orders = arrival.numbers(page_size).map(number => order(number))
+  room = page_size - 14
+  for at, part in parts {
+    size = rng.below(room * [1, 3, 60][rng.below(3)])
+    long += part.entries("{order(rng.below(orders.size)).name}{at}", size)
+    own_pages += part.copies * (size / room + 3)
+  }
+
+  expect pages_for(long + orders, page_size) <= pages_for(orders, page_size) * 5 / 4 + own_pages
+}
