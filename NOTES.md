@@ -34,6 +34,9 @@
 - Each command checks the whole file, so even a `get` takes longer as the index grows.
 - A name is UTF-8, isn't empty, and has no tab or line break. A value is UTF-8 with no line break.
   Neither has a limit on its size, and `get` and `list` print them without escapes.
+- A long name or value takes its own size, plus at most a few pages, in any order. It may share a leaf
+  with up to about a page of short entries, and is then read and rewritten with them. A long name is
+  copied into a branch key as far as it starts like its neighbor, or whole if a repair replaces that key.
 - Names aren't normalized. If `å` may be spelled as `a` and a combining ring, list both spellings.
 - `load` reads a line with no tab as a name with an empty value. It drops a byte-order mark at the
   start of its input, and refuses a blank line.

@@ -44,15 +44,22 @@ pub fn Node.should_split(self, room: Size) -> Bool {
     :branch(branch) => branch.keys.size >= 3
   }
 
-  can_split and @content_size() > room - node_overhead
+  usable = room - node_overhead
+  size = @content_size()
+
+  // A long item fills a node alone, so the others wait until they'd fill half of one. If they were
+  // cut off as they arrived, each could take a whole page.
+  can_split and size > usable and @item_sizes().all(item => size - item > usable / 2)
 }
 
 pub fn Node.should_join(self, room: Size) -> Bool { @content_size() < (room - node_overhead) / 4 }
 
-// Cuts off about half of the node's bytes. Returns that right half, after the key that divides
-// them.
-pub fn Node.split(edit self) -> (Text, Node) {
-  sizes = @item_sizes()
+// How many items stay in a node that's split: those before a long one, or else half of the bytes.
+fn split_point(sizes: [Int], room: Size) -> Int {
+  if sizes.find_last_where(size => size > (room - node_overhead) / 2) is some(long) {
+    return max(long, 1)
+  }
+
   half = sizes.sum() / 2
   var at = 1, left_size = sizes[0]
   while left_size + sizes[at] <= half {
@@ -60,6 +67,12 @@ pub fn Node.split(edit self) -> (Text, Node) {
     at += 1
   }
 
+  at
+}
+
+// Cuts the node in two. Returns the right half, after the key that divides them.
+pub fn Node.split(edit self, room: Size) -> (Text, Node) {
+  at = split_point(@item_sizes(), room)
   match edit self {
     :leaf(entries) => {
       right = entries.split_off(at)

@@ -110,7 +110,7 @@ fn Tree.rebalance(
   var id = changed
   for turn in reverse path {
     has_changed_parent =
-      split_if_full(edit store, turn, id) or (may_join and join_if_sparse(edit store, turn, id))
+      @split_if_full(edit store, turn, id) or (may_join and @join_if_sparse(edit store, turn, id))
 
     if not has_changed_parent { return }
     id = turn.branch
@@ -118,7 +118,7 @@ fn Tree.rebalance(
 
   if is_full(edit store, id) {
     @head.root = store.add(:branch(Branch { keys: [], children: [id] }))
-    _ = split_if_full(edit store, Turn { branch: @head.root, child: 0 }, id)
+    _ = @split_if_full(edit store, Turn { branch: @head.root, child: 0 }, id)
   } else if store.with_node(id, node => only_child(node)) is some(child) {
     _ = store.remove(id)
     @head.root = child
@@ -135,19 +135,44 @@ fn is_full(edit store: Store, id: PageId) -> Bool {
 }
 
 // Returns whether the node was split, which changes its parent.
-fn split_if_full(edit store: Store, turn: Turn, id: PageId) -> Bool {
+fn Tree.split_if_full(self, edit store: Store, turn: Turn, id: PageId) -> Bool {
   if not is_full(edit store, id) { return false }
-  (divider, right) = store.node_to_change(id).split()
+  room = store.room()
+  (divider, right) = store.node_to_change(id).split(room)
+  key = if divider.size > room {
+    store.with_node(id, left => @shortened(divider, left))
+  } else {
+    divider
+  }
+
   right_id = store.add(right)
   :branch(parent) = edit store.node_to_change(turn.branch) else panic("a turn is at a branch")
-  parent.keys.insert(turn.child, divider)
+  parent.keys.insert(turn.child, key)
   parent.children.insert(turn.child + 1, right_id)
   true
 }
 
+// Returns a start of `divider` that would still divide the node on its left from the next, or else
+// all of it. This saves a second copy of a long name.
+fn Tree.shortened(self, divider: Str, left: Node) -> Text {
+  :leaf([.., last]) = left else return divider
+  var size = 16
+  while size < divider.size {
+    start = divider.first_bytes(size)
+    key = @rules.key(start)
+    if @rules.compare(last.name, key) is :before and @rules.compare(divider, key) is not :before {
+      return start
+    }
+
+    size *= 2
+  }
+
+  divider
+}
+
 // Joins a sparse node with a neighbor, and splits them again if they're too large together. Returns
 // whether it did, which changes their parent.
-fn join_if_sparse(edit store: Store, turn: Turn, id: PageId) -> Bool {
+fn Tree.join_if_sparse(self, edit store: Store, turn: Turn, id: PageId) -> Bool {
   room = store.room()
   if not store.with_node(id, node => node.should_join(room)) { return false }
 
@@ -162,7 +187,7 @@ fn join_if_sparse(edit store: Store, turn: Turn, id: PageId) -> Bool {
     fail Damaged { problem: "a tree's leaves are at different depths" }
   }
 
-  _ = split_if_full(edit store, Turn { ..turn, child: left }, left_id)
+  _ = @split_if_full(edit store, Turn { ..turn, child: left }, left_id)
   true
 }
 

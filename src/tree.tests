@@ -153,6 +153,12 @@ test "entries that arrive in descending order after a long value still share pag
   expect pages_for([long] + orders, 4096) <= pages_for(orders, 4096) + 2
 }
 
+test "a long value at the end doesn't make the leaves before it emptier" {
+  orders = List.filled_by(100, n => order(n))
+  long = Entry { name: order(100).name, value: "0".repeat(each(15..100)) }
+  expect pages_for([long] + orders, 94) <= pages_for(orders, 94) + 3
+}
+
 type Arrival = ascending | descending | inward | outward | scattered
 
 fn Arrival.numbers(self, count: Size) -> List<Int> {
@@ -192,12 +198,26 @@ test "long names and values cost about their own size, in any order" (
 ) {
   var rng = random.new(seed), long = List<Entry>(), own_pages = 0
   orders = arrival.numbers(page_size).map(number => order(number))
-  room = page_size - 14
+  room = page_size - 14  // What a page holds of a record. An entry is long from half of a node.
   for at, part in parts {
-    size = rng.below(room * [1, 3, 60][rng.below(3)])
+    size = (room - 20) / 2 + rng.below(room * [1, 3, 60][rng.below(3)])
     long += part.entries("{order(rng.below(orders.size)).name}{at}", size)
     own_pages += part.copies * (size / room + 3)
   }
 
   expect pages_for(long + orders, page_size) <= pages_for(orders, page_size) * 5 / 4 + own_pages
+}
+
+test "a shortened branch key divides its leaves, even where it would cut a letter in two" (
+  seed: u64,
+) {
+  var store = new_store(), tree = create(edit store, rules_from("ch 1\nå 2\nc 3\n- 0"))
+  var rng = random.new(seed)
+  for _ in 0..20 {
+    start = "-".repeat(rng.below(32))
+    name = start + List.filled_by(40, _ => ["ch", "å", "c", "-"][rng.below(4)]).join("")
+    _ = tree.insert(edit store, Entry { name, value: "" })
+  }
+
+  tree.expect_sound(store)
 }

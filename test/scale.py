@@ -132,6 +132,29 @@ def names_larger_than_a_page():
     assert run("long", "get", "-", "--stdin", input=longest) == as_lines([longest])
 
 
+def one_long_entry():
+    orders = [f"order{number:07}\tpaid\n" for number in range(1, 100_001)]
+    write_rules("down", "9876543210")
+
+    def sizes(index, lines):
+        run(index, "create", "plain")
+        run(index, "load", input="".join(lines))
+        loaded = os.path.getsize(f"{index}/pages")
+        run(index, "repair", "down", "--step-size", "20000")
+        run(index, "check")
+        return loaded, os.path.getsize(f"{index}/pages")
+
+    long = "0" * 5_000
+    usual = sizes("usual", orders)
+    for at, lines in enumerate([
+        [f"order0000000\t{long}\n"] + orders[::-1],
+        [f"order{long}\n"] + orders[::-1],
+        [f"a1\t{long}\n", "a2\n"] + orders,
+    ]):
+        found = sizes(f"one_long_{at}", lines)
+        assert all(size < 1.05 * limit for size, limit in zip(found, usual)), (at, found, usual)
+
+
 def more_pages_than_the_cache_keeps():
     names = [name + "x" * 9_000 for name in random_names(1_500)]
     load("wide", names, page_size=65_536)
@@ -178,6 +201,7 @@ write_rules("ch", [*ALPHABET, "ch"])
 write_rules("shuffled", SHUFFLED)
 a_million_entries()
 names_larger_than_a_page()
+one_long_entry()
 more_pages_than_the_cache_keeps()
 kills_and_readers()
 a_sheet_of_20_000_lines()
