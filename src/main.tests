@@ -858,3 +858,19 @@ test "whenever a writer's folder is swapped, even in a commit, both indexes stay
     panic("some of the command's file operations weren't tried")
   })
 }
+
+test "a repair doesn't begin on an index with a damaged free page" with scenarios {
+  with_sample(() => {
+    _ = output_of("ix repair new")
+    var damaged_pages = saved_pages()
+    first_free = Int(damaged_pages[20])
+    damaged_pages[first_free * 64 + 30] ^= 1
+    write_file("ix/pages", damaged_pages)
+    for command in ["preview old", "repair old"] {
+      expect run_command("ix {command}")
+        == failure(4, "the index is damaged: page {first_free} fails its checksum")
+    }
+
+    expect saved_pages() == damaged_pages
+  })
+}
