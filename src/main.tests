@@ -874,3 +874,25 @@ test "a repair doesn't begin on an index with a damaged free page" with scenario
     expect saved_pages() == damaged_pages
   })
 }
+
+const every_command: List<Text> = [
+  "create old", "add b 0", "load", "load --update", "set a 0", "rename a b", "delete a", "get a",
+  "list", "rules", "equals old", "preview old", "repair old", "repair", "status", "check",
+]
+
+test "whichever page is damaged, every command only reports it" with scenarios {
+  setup = each("repair new", "repair new --steps 1")
+  command = every_command[each(0..every_command.size)]
+  with_sample(() => {
+    _ = output_of("ix {setup}")
+    sound = saved_pages()
+    for page in 0..sound.size / 64 {
+      var damaged_pages = copy sound
+      damaged_pages[page * 64 + 50] ^= 1
+      write_file("ix/pages", damaged_pages)
+      expect run_command("ix {command}")
+        == failure(4, "the index is damaged: page {page} fails its checksum")
+      expect saved_pages() == damaged_pages and read_file_bytes("ix/journal") is none
+    }
+  })
+}

@@ -344,3 +344,25 @@ test "however writers overlap, a commit is made just if it has seen every earlie
     expect open_to_read("index").check_fingerprint() succeeds
   }
 }
+
+test "any changed byte stops a file from being opened, unless a journal will rewrite its page" {
+  create_with(["one", "two"])
+  if each(false, true) { remove_fingerprint() }
+  has_journal = each(false, true)
+  if has_journal { leave_journal(2, "new") }
+
+  var saved = io.read("index/pages")
+  at = each(64..192)
+  saved[at] ^= 1
+  io.save("index/pages", saved)
+  if has_journal and at >= 128 {
+    expect text_of(2) == "new" and open_to_write("index").read(2).starts_with("new")
+    return
+  }
+
+  files = copy Fs.files
+  expect open_to_read("index") fails Damaged { .. }
+  expect open_to_write("index") fails Damaged { .. }
+  expect create("index", 64) fails Damaged { .. }
+  expect Fs.files == files
+}
