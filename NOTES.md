@@ -24,6 +24,7 @@
 10. An update is made whole or not at all.
 11. Running a successful update again adds nothing and changes nothing.
 12. A writer never commits to an index that replaced its own before that commit began.
+13. No change or repair begins on an index with a damaged page.
 
 ## Other rules that a user would notice
 - Every index is unique: no two of its names count as equal.
@@ -31,7 +32,9 @@
   other rules.
 - Entries don't change once a repair has begun. A change waits for a running repair, and is refused
   while one is paused or was killed.
-- Each command checks the whole file, so even a `get` takes longer as the index grows.
+- Each command checks the whole file, so even a `get` takes longer as the index grows. If any page
+  is damaged, even a free one, it exits with 4, prints no answer and changes nothing, unless it has
+  `--salvage`. So does `create`. A half-written page that a leftover journal will rewrite isn't damage.
 - A name is UTF-8, isn't empty, and has no tab or line break. A value is UTF-8 with no line break.
   Neither has a limit on its size, and `get` and `list` print them without escapes.
 - A long name or value takes its own size, plus at most a few pages, in any order. It may share a leaf

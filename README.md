@@ -162,8 +162,8 @@ The proofs about plans, sheets and updates rely on two things that are only test
 - `equals` and a preview write to no file.
 
 **Checked as it runs:**
-- The checksum of each page and journal that a command uses. Only `check` tests every page's, so
-  another command can succeed on a damaged index.
+- The checksum of the journal, and of every page, used or free, as the index is opened. A page that the
+  journal will rewrite is taken from there.
 - That a leftover journal was written for these pages, by a fingerprint of them in the header. It's
   proved that such a journal is only written to the pages after that check has passed.
 - That INDEX still leads to the writer's own folder and `pages`. It's proved that each commit, and
@@ -172,9 +172,10 @@ The proofs about plans, sheets and updates rely on two things that are only test
   switches to the repair's new rules, that it then fails unless the tree that it leaves has passed
   that check, and that a failed step isn't committed.
 - That the checksums stored in the pages add up to the fingerprint. This catches a page that was
-  swapped for its own older version, or a journal that was removed with its commit half made, but not
-  damage inside a page. It's proved that an index is only opened after that check has passed, except
-  to salvage it. Nothing can tell that the whole index went back to an earlier commit.
+  swapped for its own older version, or a journal that was removed with its commit half made. It's
+  proved that this check tests a checksum for every page after the header, and that an existing index
+  is only opened or written to after it has passed, except to salvage it. Nothing can tell that the
+  whole index went back to an earlier commit.
 
 **Only tested:**
 - That those checks catch what they should, and pass a sound index.

@@ -41,21 +41,23 @@ pub fn create(folder: Path, take table: Table, page_size: PageSize) -> Index {
   index
 }
 
-pub fn open_to_read(folder: Path) -> Index { open(Store(pages.open_to_read(folder))) }
-pub fn open_to_write(folder: Path) -> Index { open(Store(pages.open_to_write(folder))) }
-
-fn open(take store: Store) -> Index {
-  // Nothing is read or changed in pages that haven't been found to be from one commit.
+pub fn open_to_read(folder: Path) -> Index {
+  // Nothing is read from pages that haven't been found to be sound, and from one commit.
   claim if succeeds {
-    last pages.Pages.check_fingerprint(checked) returned _ and identical(checked, result.store.file)
+    last pages.Pages.check(checked) returned _ and identical(checked, result.store.file)
   }
 
-  store.file.check_fingerprint()
-  read_catalog(store)
+  read_catalog(Store(pages.open_to_read(folder)))
+}
+
+pub fn open_to_write(folder: Path) -> Index {
+  claim if succeeds { pages.Pages.check returned _ }
+
+  read_catalog(Store(pages.open_to_write(folder)))
 }
 
 // For getting what's left out of a damaged index. Its answers may be wrong.
-pub fn open_to_salvage(folder: Path) -> Index { read_catalog(Store(pages.open_to_read(folder))) }
+pub fn open_to_salvage(folder: Path) -> Index { read_catalog(Store(pages.open_to_salvage(folder))) }
 
 fn read_catalog(take store: Store) -> Index {
   claim if succeeds { identical(result.store, store) }

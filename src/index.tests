@@ -213,14 +213,13 @@ test "no change merges or overwrites entries, and one that's refused does nothin
 
 fn open_and_check() { open_to_read("index").check() }
 
-test "whichever page is damaged during a repair, each answer is right or reports damage" {
+test "whichever page is damaged during a repair, the index isn't opened" {
   names = "a b c d e f g h".words().map(name => copy name)
-  entries = create_with(names, weights.parse(""))
+  _ = create_with(names, weights.parse(""))
   var index = open_to_write("index")
   expect index.begin_repair(weights.parse("h 1\nd 2"))
   for _ in 0..each(0..5) { _ = index.repair_step(1) }
   index.commit()
-  expected = in_order(entries, index.rules().table)
   _ = take index
 
   sound = io.read("index/pages")
@@ -228,17 +227,8 @@ test "whichever page is damaged during a repair, each answer is right or reports
     var damaged = copy sound
     damaged[page * 64 + 20] ^= 1
     io.save("index/pages", damaged)
-    expect open_and_check() fails Damaged { .. }
-
-    var reader = open_to_read("index") catch Damaged(_) { continue }
-    for entry in entries {
-      found = reader.find(entry.name) catch Damaged(_) { continue }
-      expect found == entry
-    }
-
-    var listed = List<Entry>()
-    reader.each_entry(entry => listed.push(entry)) catch Damaged(_) { continue }
-    expect listed == expected
+    expect open_to_read("index") fails Damaged { .. }
+    expect open_to_write("index") fails Damaged { .. }
   }
 }
 

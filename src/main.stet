@@ -34,8 +34,12 @@ claim never uses files except [
   io.File.unlock,
 ]
 
+// Nothing is written to an index, unless it's a new one, until all its pages have passed a check.
+claim before journal.save { pages.Pages.check returned _ or pages.create returned _ }
+
 // Only --salvage gets at the pages without the check that an index makes as it's opened.
-claim never uses pages.open_to_read except [index.open_to_read, index.open_to_salvage]
+claim never uses pages.open_to_salvage except [index.open_to_read, index.open_to_salvage]
+claim never uses pages.open_to_read except [index.open_to_read]
 claim never uses pages.open_to_write except [index.open_to_write]
 claim never uses index.open_to_salvage except [commands.open_to_look]
 

@@ -83,23 +83,43 @@ fn open_and_recover(folder: Path) -> Pages {
     fail OpenError.no_index
   }
 
-  writer = become_writer(folder)
-  header = recover(writer, file)
-  Pages { saved_size: file.size(), saved_fingerprint: header.fingerprint, file, writer, header }
+  recover(become_writer(folder), file)
 }
 
 // The pages stay as they are until the result is dropped. This writes nothing, even after a crash.
 pub fn open_to_read(folder: Path) -> Pages {
+  pages = open_to_salvage(folder)
+  pages.check()
+  pages
+}
+
+pub fn open_to_salvage(folder: Path) -> Pages {
+  file = open_shared(folder)
+  unfinished = unfinished_commit(io.Folder.open_to_read(folder), file)
+  as_committed(file, unfinished)
+}
+
+fn open_shared(folder: Path) -> io.File {
   file = io.open("{folder}/pages") catch io.Error { reason: :missing, .. } {
     refuse_lone_journal(folder)
     fail OpenError.no_index
   }
 
   lock_in_turn(io.lock("{folder}/"), file, shared: true)
-  unfinished = unfinished_commit(io.Folder.open_to_read(folder), file)
+  file
+}
+
+// The pages as they'll be once the unfinished commit, if there is one, is in the file.
+fn as_committed(take file: io.File, take unfinished: journal.Change?) -> Pages {
   header = if unfinished is some(change) { header_in_journal(change) } else { read_header(file) }
-  staged = unfinished?.writes else Map()
-  Pages { saved_size: file.size(), file, writer: none, header, staged }
+  Pages {
+    saved_size: header.page_count * header.page_size,
+    saved_fingerprint: header.fingerprint,
+    file,
+    writer: none,
+    header,
+    staged: unfinished?.writes else Map(),
+  }
 }
 
 // Only the first commit's journal comes before the file. The file is looked for last, since other
@@ -129,8 +149,8 @@ fn Writer.is_in_place(self, pages: io.Stat?) -> Bool {
 
 fn identity(stat: io.Stat?) -> (Int, Int)? { stat.map(found => (found.device, found.inode)) }
 
-// Finishes a commit that the last writer left.
-fn recover(writer: Writer, file: io.File) -> Header {
+// Checks the pages, and then finishes a commit that the last writer left.
+fn recover(take writer: Writer, take file: io.File) -> Pages {
   // A journal is only written to a file that it has been found to belong to.
   claim before journal.commit(_, _, written) {
     last is_written_for(tested, _) returned true and identical(tested, written)
@@ -138,18 +158,34 @@ fn recover(writer: Writer, file: io.File) -> Header {
 
   claim before journal.commit { has_file_to_itself() and is_still_its_own() }
 
+  // A writer gets the file and the header that passed the check.
+  claim if succeeds {
+    last Pages.check(checked) returned _
+      and identical(checked.file, result.file)
+      and checked.header == result.header
+  }
+
   lock_in_turn(writer.folder.lock(), file)
   if not writer.is_in_place(file.stat()) { fail Overtaken {} }
-  if unfinished_commit(writer.folder, file) is some(change) {
+  unfinished = unfinished_commit(writer.folder, file)
+  var pages = as_committed(file, unfinished)
+  pages.check()
+  pages.staged = Map()
+
+  if unfinished is some(change) {
     // The journaled change is an earlier command's, so don't let a failure suggest otherwise.
-    journal.commit(writer.folder, file, change) catch journal.OnlyJournaled(failed) {
+    journal.commit(
+      writer.folder,
+      saved_file(pages.file),
+      change,
+    ) catch journal.OnlyJournaled(failed) {
       fail failed.cause
     }
   }
 
-  header = read_header(file)
-  file.unlock()
-  header
+  saved_file(pages.file).unlock()
+  pages.writer = writer
+  pages
 }
 
 fn unfinished_commit(folder: io.Folder, file: io.File) -> journal.Change? {
@@ -262,24 +298,32 @@ fn whole_fingerprint(
   staged: Map<Size, List<u8>>,
   header: Header,
 ) -> Fingerprint {
+  var sum: Fingerprint = 0
+  each_page(file, staged, header, (_, page) => sum = sum +% share_of(page))
+  sum
+}
+
+// Passes on each page after the header, with its checksum, which hasn't been tested.
+fn each_page<E>(
+  file: read io.File?,
+  staged: Map<Size, List<u8>>,
+  header: Header,
+  visit: fn(PageId, [u8]) fails E | Damaged,
+) {
   size = header.page_size
   per_read = max_page_size / size
-  var sum: Fingerprint = 0, buffer = List.filled(per_read * size, u8(0))
-  for first in 1..header.page_count by per_read {
-    filled = if file is some(saved) { saved.read_at(first * size, edit buffer) } else { 0 }
-    for id in first..min(first + per_read, header.page_count) {
-      at = (id - first) * size
-      page = if staged.get(id * size) is some(newer) {
-        newer[..]
-      } else {
-        buffer[..filled].slice(at, at + size) else fail ends_before(id)
-      }
-
-      sum = sum +% share_of(page)
+  var buffer = List.filled(per_read * size, u8(0)), filled = 0
+  for id in 1..header.page_count {
+    at = (id - 1) % per_read * size
+    if at == 0 and file is some(saved) { filled = saved.read_at(id * size, edit buffer) }
+    page = if staged.get(id * size) is some(newer) {
+      newer[..]
+    } else {
+      buffer[..filled].slice(at, at + size) else fail ends_before(id)
     }
-  }
 
-  sum
+    visit(id, page)
+  }
 }
 
 fn saved_share(file: read io.File?, size: PageSize, offset: Size) -> Fingerprint {
@@ -298,13 +342,20 @@ fn saved_file(file: read io.File?) -> read io.File {
   file else panic("a new file's pages are all staged")
 }
 
-// Catches a page that was swapped for another version of itself, which its checksum can't. There
-// mustn't be changes that are yet to be committed.
-pub fn Pages.check_fingerprint(self) {
-  if @header.fingerprint is some(expected)
-      and whole_fingerprint(@file, @staged, @header) != expected {
-    // If it's a checksum that was damaged, this says which.
-    for id in 1..@count() { _ = @read(id) }
+// Fails with Damaged if any page is, whether it's used or free. The fingerprint catches one that
+// was swapped for another version of itself, which its checksum can't.
+fn Pages.check(self) {
+  claim if succeeds {
+    every id in 1..@header.page_count { is_sound(_, @header.page_size, id) returned true }
+  }
+
+  var sum: Fingerprint = 0
+  each_page(@file, @staged, @header, (id, page) => {
+    if not is_sound(page, @header.page_size, id) { fail bad_checksum(id) }
+    sum = sum +% share_of(page)
+  })
+
+  if @header.fingerprint is some(expected) and sum != expected {
     fail Damaged { problem: "the pages aren't all from the same commit" }
   }
 }
@@ -404,14 +455,17 @@ fn read_page(file: io.File, size: PageSize, id: PageId) -> List<u8> {
 
 fn ends_before(id: PageId) -> Damaged { Damaged { problem: "the file ends before page {id}" } }
 
+fn bad_checksum(id: PageId) -> Damaged { Damaged { problem: "page {id} fails its checksum" } }
+
+fn is_sound(page: [u8], size: PageSize, id: PageId) -> Bool {
+  end = size - checksum_size
+  page.size == size and page.load_le32(end) == checksum(id, page[..end])
+}
+
 // Returns the page without its checksum.
 fn verified(take page: List<u8>, size: PageSize, id: PageId) -> List<u8> {
-  end = size - checksum_size
-  if page.size != size or page.load_le32(end) != checksum(id, page[..end]) {
-    fail Damaged { problem: "page {id} fails its checksum" }
-  }
-
-  page.truncate(end)
+  if not is_sound(page, size, id) { fail bad_checksum(id) }
+  page.truncate(size - checksum_size)
   page
 }
 

@@ -141,14 +141,14 @@ test "a list of pages that never ends is reported" {
   expect pages.chain(1) fails Damaged { .. }
 }
 
-test "a page that was swapped for its older version is reported, even after other commits" {
+test "a page that was swapped for its older version is reported, and isn't built on" {
   create_with(["old", "old"])
   older = io.read("index/pages")
   change_both_pages()
   io.save("index/pages", concat([io.read("index/pages")[..128], older[128..]]))
-  expect open_to_read("index").check_fingerprint() fails Damaged { .. }
-  change_page(1, "newer")
-  expect open_to_read("index").check_fingerprint() fails Damaged { .. }
+  expect open_to_read("index") fails Damaged { .. }
+  expect change_page(1, "newer") fails Damaged { .. }
+  expect open_to_read("index") fails Damaged { .. }
 }
 
 test "the fingerprint covers a file that takes several reads" {
@@ -159,10 +159,10 @@ test "the fingerprint covers a file that takes several reads" {
   older = io.read("index/pages")
   pages.write(pages.count() - 1, copy "new".bytes)
   pages.commit()
-  expect open_to_read("index").check_fingerprint() succeeds
+  expect open_to_read("index") succeeds
 
   io.save("index/pages", concat([io.read("index/pages")[..size], older[size..]]))
-  expect open_to_read("index").check_fingerprint() fails Damaged { .. }
+  expect open_to_read("index") fails Damaged { .. }
 }
 
 fn change_page(id: PageId, text: Str) {
@@ -187,7 +187,7 @@ fn remove_fingerprint() {
 test "a file from before there were fingerprints is sound, and a commit gives it one" {
   create_with(["one", "two"])
   remove_fingerprint()
-  expect open_to_read("index").check_fingerprint() succeeds
+  expect open_to_read("index") succeeds
   change_page(1, "new")
   reader = open_to_read("index")
   expect reader.header.fingerprint == whole_fingerprint(reader.file, Map(), reader.header)
@@ -235,7 +235,7 @@ test "a journal is used with its own pages, whatever became of their header" {
   leave_journal(2, "new")
   if each(false, true) { tear_header() }
   expect text_of(1) == "one" and text_of(2) == "new"
-  expect open_to_write("index").check_fingerprint() succeeds
+  expect open_to_write("index") succeeds
   expect text_of(2) == "new" and not io.exists("index/journal")
 }
 
@@ -341,7 +341,7 @@ test "however writers overlap, a commit is made just if it has seen every earlie
     if is_made { commits += 1 }
     commits_seen[who] = commits
     expect text_of(1) == "{commits}"
-    expect open_to_read("index").check_fingerprint() succeeds
+    expect open_to_read("index") succeeds
   }
 }
 
