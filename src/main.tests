@@ -896,3 +896,43 @@ test "whichever page is damaged, every command only reports it" with scenarios {
     }
   })
 }
+
+fn incomplete(stdout: Str, problem: Str) -> CommandResult {
+  CommandResult {
+    ..failure(4, "the index is damaged: {problem}, so the list may be incomplete"),
+    stdout,
+  }
+}
+
+test "salvage gets past a wrong size, a bad leaf and a damaged journal" with scenarios {
+  with_index(() => {
+    first_leaves = "a\t1\nb\t2\nc\t3\nd\t4\n"
+    all = "{first_leaves}h\t5\nha\t6\nhb\t7\nhc\t8\n"
+    _ = output_of("ix load", all + "hd\t9\n")
+    _ = output_of("ix delete hd")
+    sound = saved_pages()
+
+    write_file("ix/pages", sound + [0])
+    expect output_of("ix list --salvage") == all
+
+    for (end, problem) in [
+      ("", "there's a link to page 6, which isn't there"),
+      ("x", "page 6 fails its checksum"),
+    ] {
+      write_file("ix/pages", concat([sound[..sound.size - 1], end]))
+      expect run_command("ix list --salvage") == incomplete(first_leaves, problem)
+      expect output_of("ix get a --salvage") == "a\t1\n"
+      expect run_command("ix get aa --salvage") == failure(1, `no entry is named "aa"`)
+      expect run_command("ix get hc --salvage") == failure(4, "the index is damaged: {problem}")
+      expect output_of("ix rules --salvage") == old_rules
+    }
+
+    write_file("ix/pages", sound)
+    write_file("ix/journal", "x")
+    expect run_command("ix list --salvage") == incomplete(all, "the journal fails its checksum")
+    expect output_of("ix get a --salvage") == "a\t1\n"
+    expect output_of("ix rules --salvage") == old_rules
+    expect run_command("ix list")
+      == failure(4, "the index is damaged: the journal fails its checksum")
+  })
+}
