@@ -11,7 +11,7 @@ import ./tree { Tree }
 import ./weights { Table }
 
 // The record that leads to all the others.
-data Catalog { main: tree.Head, repair: repair.Saved? }
+pub data Catalog { main: tree.Head, repair: repair.Saved? }
 
 Catalog is Bytes { is_saved = true }
 
@@ -59,10 +59,12 @@ pub fn open_to_write(folder: Path) -> Index {
 // For getting what's left out of a damaged index. Its answers may be wrong.
 pub fn open_to_salvage(folder: Path) -> Index { read_catalog(Store(pages.open_to_salvage(folder))) }
 
+pub fn load_catalog(store: Store) -> Catalog { records.load<Catalog>(store.file, catalog_page) }
+
 fn read_catalog(take store: Store) -> Index {
   claim if succeeds { identical(result.store, store) }
 
-  catalog = records.load<Catalog>(store.file, catalog_page)
+  catalog = load_catalog(store)
   main = tree.open(store, catalog.main)
   Index { repair: catalog.repair.map(saved => repair.open(store, saved)), store, main }
 }
