@@ -25,6 +25,7 @@
 11. Running a successful update again adds nothing and changes nothing.
 12. A writer never commits to an index that replaced its own before that commit began.
 13. No change or repair begins on an index with a damaged page.
+14. Salvage lists every entry that sound pages lead to.
 
 ## Other rules that a user would notice
 - Every index is unique: no two of its names count as equal.
@@ -75,12 +76,16 @@
   read it, or if the new bytes are the same as the old.
 - A repair needs room for two copies of the lifted entries. Freed pages are used again, but the file
   never shrinks.
-- A `journal` that was written for other pages is damage: every command exits with 4, and leaves both
-  files as they are. So when you put back a copy of `pages`, move the `journal` away. A copy from
+- A `journal` that was written for other pages is damage: without `--salvage`, every command exits
+  with 4, and leaves both files as they are. So when you put back a copy of `pages`, move the `journal` away. A copy from
   just before the journal's own commit does fit it, and gets that commit.
 - A `pages` file with no bytes is damage, and so is a missing one whose `journal` is there, unless
   that's the journal of an interrupted `create`. `create` doesn't replace a damaged index, so remove
   its folder first.
+- Salvage doesn't read free pages, so a bad or missing one doesn't make its list "incomplete". Any
+  other bad page does, even if no entry was lost.
+- `get --salvage` exits with 1 if the name isn't where sound pages say it would be, even if there's
+  damage elsewhere or a journal was skipped.
 - An index from before headers had fingerprints still works, and gets one from the next command
   that may change it, even one that's then refused. Until then, a stale page in it isn't noticed.
 - Earlier versions' journals are still used. One from before fingerprints fits any pages of a fitting

@@ -41,8 +41,7 @@ a dash. If a NAME has a zero byte or is too long for a command line, write `-` i
 | `status`, `rules`, `check` | Prints how far a repair has come, prints the rules in force, or looks for damage |
 
 It exits with 1 if a name isn't found or a request is refused, 2 for bad input or a file that can't
-be used, 3 if equal names need a decision, and 4 if the index is damaged. With `--salvage`,
-`get`, `list` and `rules` read what they can of a damaged index, but their answers may be wrong.
+be used, 3 if equal names need a decision, and 4 if the index is damaged.
 
 ## Updating from a fresh export
 `load --update` takes all of its lines or none. If a name is on several lines, the last one wins, and
@@ -90,6 +89,32 @@ command may succeed though the new index doesn't have its change.
 
 Replacing only `pages`, or copying files into the folder, isn't safe during a commit. The commit may
 write over a copy, or a kill may leave its `journal` beside the new pages, to be moved away by hand.
+
+## Salvaging a damaged index
+If any page is damaged, every command exits with 4, except `get`, `list` and `rules` with `--salvage`.
+Those write nothing. They accept a file of the wrong size, and skip bad or missing pages, and a journal
+that's damaged or was written for other pages.
+
+`list --salvage` prints every entry that it can reach, once each and in order, including those lifted
+by an unfinished repair. If it skipped anything, it says "incomplete" and exits with 4. `get` and
+`rules` exit with 0 if they reach their answer, and with 4 if damage blocks the way. To rebuild:
+
+    recollate ix rules --salvage > saved.rules
+    recollate ix list --salvage > saved.tsv  # It's worth going on after exit 4.
+    recollate new create saved.rules
+    recollate new load saved.tsv
+    mv ix ix.damaged; mv new ix
+
+If a repair was unfinished, run it again on the new index. These can't be salvaged:
+- An entry on a bad page, or below a bad branch. Where a long name or value makes a leaf take several
+  pages, the entries after a bad one are lost too. A lifted entry has two copies, and either will do.
+- Anything at all if the catalog is bad. That's page 1, and with very small pages, maybe one more. If
+  the root is bad, only lifted entries are left. A bad header loses nothing.
+- The rules, if every copy is bad, so use your own file. Any lifted entries are then listed last, and
+  `get` needs the exact spelling.
+- The change in a journal that was skipped. If it was half made, or a page has gone back to an older
+  version, entries may be missing or have old values, and deleted ones may be back. Salvage can't tell
+  that a page is old, so that alone doesn't make it exit with 4.
 
 ## Rules
 Each line has a letter and its weight, which is a number for each level. Names are compared by the
@@ -159,7 +184,7 @@ The proofs about plans, sheets and updates rely on two things that are only test
   before it touches the pages, and removes it only after it has synced them. It writes only bytes
   that the journal has for that place, and takes an exclusive lock before it does. That it writes
   all of them is only tested.
-- `equals` and a preview write to no file.
+- `equals`, a preview, and `get`, `list` and `rules`, with or without `--salvage`, write to no file.
 
 **Checked as it runs:**
 - The checksum of the journal, and of every page, used or free, as the index is opened. A page that the
@@ -179,7 +204,9 @@ The proofs about plans, sheets and updates rely on two things that are only test
 
 **Only tested:**
 - That those checks catch what they should, and pass a sound index.
-- That only `--salvage` asks to salvage an index.
+- That only `--salvage` asks to salvage an index, and that it gives just the entries that sound pages
+  lead to. Generated damage, at any point of a repair, is compared with the pages that each entry needs.
+- That long names and values cost about their own size, in generated orders and page sizes.
 - That a writer notices if another has changed the index meanwhile, or if its pages were overwritten,
   and that a commit stays with a folder that's moved.
 - Reading rules, printing results, and that whole names sort as a slow model says.

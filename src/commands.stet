@@ -3,7 +3,7 @@
 import io
 import json
 import ./collation { Rules }
-import ./damage { Damaged }
+import ./damage { Damaged, Skipped }
 import ./decisions
 import ./index { Index, Refusal, RefusedLine }
 import ./journal
@@ -11,6 +11,7 @@ import ./lines
 import ./nodes { Entry }
 import ./pages { PageSize }
 import ./repair { EqualNames, Progress, StepSize }
+import ./salvage
 import ./sheet { Sheet }
 import ./survey { Survey }
 import ./update
@@ -93,26 +94,54 @@ pub fn load_update(folder: Path, file: Path?) -> Text {
 
 fn count_entries(count: Int) -> Text { count.with_noun("entry", "entries") }
 
-fn open_to_look(folder: Path, is_salvage: Bool) -> Index {
-  claim before index.open_to_salvage { is_salvage }
-
-  if is_salvage { index.open_to_salvage(folder) } else { index.open_to_read(folder) }
-}
-
 pub fn get(folder: Path, name: Str, is_salvage: Bool) -> Text {
-  var opened = open_to_look(folder, is_salvage), output = ""
-  lines.add_line(edit output, opened.find(name) else fail Refusal.not_found(name))
+  claim before salvage.open { is_salvage }
+  claim never uses files except [files.read, io.lock, io.File.lock]
+
+  found = if is_salvage {
+    var skipped = Skipped(), opened = salvage.open(folder, edit skipped)
+    opened.find(name)
+  } else {
+    var opened = index.open_to_read(folder)
+    opened.find(name)
+  }
+
+  var output = ""
+  lines.add_line(edit output, found else fail Refusal.not_found(name))
   output
 }
 
+// Salvage went past this damage, and maybe more. The output has the entries that it found.
+pub data Incomplete { output: Text, damage: Damaged }
+
 pub fn list(folder: Path, is_salvage: Bool) -> Text {
+  claim before salvage.open { is_salvage }
+  claim never uses files except [files.read, io.lock, io.File.lock]
+
   var output = ""
-  open_to_look(folder, is_salvage).each_entry(entry => lines.add_line(edit output, entry))
+  if not is_salvage {
+    index.open_to_read(folder).each_entry(entry => lines.add_line(edit output, entry))
+    return output
+  }
+
+  var skipped = Skipped()
+  opened = salvage.open(folder, edit skipped) catch Damaged(damage) {
+    fail Incomplete { output, damage }
+  }
+
+  for entry in opened.entries(edit skipped) { lines.add_line(edit output, entry) }
+  if skipped.first is some(damage) { fail Incomplete { output, damage } }
   output
 }
 
 pub fn rules(folder: Path, is_salvage: Bool) -> Text {
-  open_to_look(folder, is_salvage).rules().table.to_text()
+  claim before salvage.open { is_salvage }
+  claim never uses files except [files.read, io.lock, io.File.lock]
+
+  if not is_salvage { return index.open_to_read(folder).rules().table.to_text() }
+  var skipped = Skipped()
+  opened = salvage.open(folder, edit skipped)
+  (opened.rules else fail Damaged { problem: "the rules in force are lost" }).table.to_text()
 }
 
 pub fn check(folder: Path) -> Text {

@@ -164,7 +164,7 @@ fn Layout.add_node(edit self, store: Store, id: PageId, way_here: [PageId]) {
 
 // Returns what's printed, and whether it's said to be complete.
 fn salvaged() -> (Text, Bool) {
-  output = list("ix", true) catch Damaged(_) { return ("", false) }
+  output = list("ix", true) catch Incomplete(partly) { return (partly.output, false) }
   (output, true)
 }
 
@@ -252,4 +252,10 @@ test "a half-made commit without its journal is salvaged in order, with no name 
   in_force = Rules(weights.parse(rules("ix", true)))
   keys = output.lines().map(line => in_force.key(line.cut('\t').0))
   expect keys.is_sorted() and Set.of(keys).size == keys.size
+}
+
+test "salvage goes past a part of the disk that can't be read" {
+  create_with("ix", "a\t1\n")
+  Disk.read_at.answer_next(:failed(:other))
+  expect salvaged() == ("a\t1\n", false)
 }

@@ -56,9 +56,6 @@ pub fn open_to_write(folder: Path) -> Index {
   read_catalog(Store(pages.open_to_write(folder)))
 }
 
-// For getting what's left out of a damaged index. Its answers may be wrong.
-pub fn open_to_salvage(folder: Path) -> Index { read_catalog(Store(pages.open_to_salvage(folder))) }
-
 pub fn load_catalog(store: Store) -> Catalog { records.load<Catalog>(store.file, catalog_page) }
 
 fn read_catalog(take store: Store) -> Index {

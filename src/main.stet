@@ -13,6 +13,7 @@ import ./lines
 import ./nodes { Entry }
 import ./pages { PageSize }
 import ./repair { StepSize }
+import ./salvage
 import ./weights
 import ./tree
 
@@ -38,10 +39,10 @@ claim never uses files except [
 claim before journal.save { pages.Pages.check returned _ or pages.create returned _ }
 
 // Only --salvage gets at the pages without the check that an index makes as it's opened.
-claim never uses pages.open_to_salvage except [index.open_to_read, index.open_to_salvage]
+claim never uses pages.open_to_salvage except [salvage.open]
 claim never uses pages.open_to_read except [index.open_to_read]
 claim never uses pages.open_to_write except [index.open_to_write]
-claim never uses index.open_to_salvage except [commands.open_to_look]
+claim never uses salvage.open except [commands.get, commands.list, commands.rules]
 
 // The rules are only switched by a step of the `repair` command.
 claim never uses tree.Tree.switch_rules except [repair.Repair.step]
@@ -194,6 +195,12 @@ fn ask_for_decision(stop: commands.NeedsDecision) -> u8 {
   )
 }
 
+fn print_incomplete(salvaged: commands.Incomplete) -> u8 {
+  exit_code = print_output(salvaged.output)
+  if exit_code != 0 { return exit_code }
+  report(damaged, "{salvaged.damage}, so the list may be incomplete")
+}
+
 fn ask_to_finish(stop: commands.RepairStopped, command: Command) -> u8 {
   // A sheet's decisions have been made by now, and it would be refused.
   has_sheet = command is :repair(_, options) and options.decisions is not none
@@ -236,6 +243,7 @@ fn main() -> u8 {
         report(could_not_run, "{failed.cause}, but the change is safe in the journal")
       }
       commands.RepairStopped(failed) => ask_to_finish(failed, options.command)
+      commands.Incomplete(salvaged) => print_incomplete(salvaged)
       Damaged(damage) => report(damaged, "{damage}")
     }
   }

@@ -139,8 +139,8 @@ test "a damaged index is reported" with scenarios {
     var saved = saved_pages()
     saved[each(70, 127)] ^= 1
     write_file("ix/pages", saved)
-    expect run_command("ix list {each("", "--salvage")}")
-      == failure(4, "the index is damaged: page 1 fails its checksum")
+    expect run_command("ix list") == failure(4, "the index is damaged: page 1 fails its checksum")
+    expect run_command("ix list --salvage") == incomplete("", "page 1 fails its checksum")
   })
 }
 
@@ -906,10 +906,9 @@ fn incomplete(stdout: Str, problem: Str) -> CommandResult {
 
 test "salvage gets past a wrong size, a bad leaf and a damaged journal" with scenarios {
   with_index(() => {
-    first_leaves = "a\t1\nb\t2\nc\t3\nd\t4\n"
-    all = "{first_leaves}h\t5\nha\t6\nhb\t7\nhc\t8\n"
-    _ = output_of("ix load", all + "hd\t9\n")
-    _ = output_of("ix delete hd")
+    first_leaves = "a\t1\nb\t2\nc\t3\nd\t4\nh\t5\n"
+    all = "{first_leaves}ha\t6\nhb\t7\nhc\t8\n"
+    _ = output_of("ix load", all)
     sound = saved_pages()
 
     write_file("ix/pages", sound + [0])

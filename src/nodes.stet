@@ -1,7 +1,7 @@
 // The nodes of a B+ tree, and a cache that keeps them in records.
 import bytes { Bytes }
 import io
-import ./damage { Damaged }
+import ./damage { Damaged, Skipped }
 import ./pages { PageId, Pages }
 import ./records
 
@@ -143,6 +143,48 @@ pub fn Store.node_to_change(edit self, id: PageId) -> edit Node fails Damaged | 
 pub fn Store.copy_of(self, id: PageId) -> Node {
   if @cached.get(id) is some(node) { return node }
   load(@file, id)
+}
+
+// What can be read of a leaf or a branch that may be damaged.
+pub data Remains { entries: List<Entry> = [], children: List<PageId> = [] }
+
+pub fn Store.remains_of(self, id: PageId, edit skipped: Skipped) -> Remains {
+  match take skipped.attempt(() => load(@file, id)) {
+    some(:leaf(entries)) => Remains { entries }
+    some(:branch(branch)) => Remains { children: branch.children }
+    none => {
+      // Sound pages that don't make up a node are from different commits, and would give nonsense.
+      var start = List<u8>()
+      is_whole = skipped.attempt(() => records.read_into(@file, id, edit start)) is not none
+      if is_whole { Remains {} } else { decode_start(start) else Remains {} }
+    }
+  }
+}
+
+// A saved node starts with a byte and its case's name (stet doc BYTES.binary).
+const case_size = 3
+
+// Reads the entries that end in these first bytes of a leaf, or a branch's children, which are
+// saved before its keys.
+fn decode_start(start: [u8]) -> Remains? {
+  case = try start.le16(1)
+  var reader = try bytes.In.of(start, case_size), at = 0
+  if case == bytes.number_of_name("branch") {
+    _ = try reader.names()
+    reader.moved(edit at)
+    return Remains { children: try bytes.try_decode_at<List<PageId>>(start, edit at) }
+  }
+
+  if case != bytes.number_of_name("leaf") { return none }
+  _ = try reader.records()
+  reader.moved(edit at)
+  var entries = List<Entry>()
+  while bytes.try_decode_at<Text>(start, edit at) is some(name) {
+    value = bytes.try_decode_at<Text>(start, edit at) else break
+    entries.push(Entry { name, value })
+  }
+
+  Remains { entries }
 }
 
 pub fn Store.add(edit self, take node: Node) -> PageId {

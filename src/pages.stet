@@ -5,12 +5,13 @@
 import crc
 import io
 import splitmix
-import ./damage { Damaged }
+import ./damage { Damaged, Skipped }
 import ./journal
 
+const min_page_size = 64
 const max_page_size = 65_536
 
-pub type PageSize = Int where 64 <= it <= max_page_size, "has to be from 64 to 65536"
+pub type PageSize = Int where min_page_size <= it <= max_page_size, "has to be from 64 to 65536"
 pub type PageId = Size
 
 // Page 0 is the header, so its number can also end a list of pages.
@@ -88,15 +89,38 @@ fn open_and_recover(folder: Path) -> Pages {
 
 // The pages stay as they are until the result is dropped. This writes nothing, even after a crash.
 pub fn open_to_read(folder: Path) -> Pages {
-  pages = open_to_salvage(folder)
+  file = open_shared(folder)
+  unfinished = unfinished_commit(io.Folder.open_to_read(folder), file)
+  pages = as_committed(file, unfinished)
   pages.check()
   pages
 }
 
-pub fn open_to_salvage(folder: Path) -> Pages {
+// Like `open_to_read`, but a page is only checked as it's read. It takes the pages that the file
+// has, whatever its header says, and goes without a journal that it can't use.
+pub fn open_to_salvage(folder: Path, edit skipped: Skipped) -> Pages {
   file = open_shared(folder)
-  unfinished = unfinished_commit(io.Folder.open_to_read(folder), file)
-  as_committed(file, unfinished)
+  unfinished = skipped.attempt(() => commit_to_salvage(folder, file)) else none
+  goal = unfinished.map(change => header_in_journal(change))
+  page_size = goal?.page_size
+    else skipped.attempt(() => header_in_file(file).page_size)
+    else guess_page_size(file)
+
+  saved_size = file.size()
+  page_count = max(saved_size / page_size, goal?.page_count else 1)
+  header = Header { page_size, page_count, first_free: no_page }
+  Pages { saved_size, file, writer: none, header, staged: unfinished?.writes else Map() }
+}
+
+// Finds the size that makes the page after a lost header sound.
+fn guess_page_size(file: io.File) -> PageSize {
+  var start = List.filled(2 * max_page_size, u8(0))
+  filled = file.read_at(0, edit start)
+  for size in min_page_size..=filled / 2 {
+    if is_sound(start[size..2 * size], size, 1) { return size }
+  }
+
+  fail Damaged { problem: "the header and page 1 are both lost" }
 }
 
 fn open_shared(folder: Path) -> io.File {
@@ -190,18 +214,33 @@ fn recover(take writer: Writer, take file: io.File) -> Pages {
 
 fn unfinished_commit(folder: io.Folder, file: io.File) -> journal.Change? {
   change = try journal.unfinished(folder)
-  if not is_written_for(change, file) {
-    fail Damaged { problem: "the journal was written for other pages than these" }
-  }
-
+  if not is_written_for(change, file) { fail foreign_journal() }
   change
+}
+
+// A file may have the wrong size, so long as there are fingerprints to tell that it's the
+// journal's.
+fn commit_to_salvage(folder: Path, file: io.File) -> journal.Change? {
+  change = try journal.unfinished(io.Folder.open_to_read(folder))
+  can_tell = change.old_size > 0 and header_in_journal(change).fingerprint is not none
+  fits = if can_tell { has_fingerprint_of(change, file) } else { is_written_for(change, file) }
+  if not fits { fail foreign_journal() }
+  change
+}
+
+fn foreign_journal() -> Damaged {
+  Damaged { problem: "the journal was written for other pages than these" }
 }
 
 // True if the file is as it was just before this commit, or has some or all of the commit in it.
 fn is_written_for(change: journal.Change, file: io.File) -> Bool {
   goal = header_in_journal(change)
-  if not change.old_size <= file.size() <= goal.page_count * goal.page_size { return false }
+  change.old_size <= file.size() <= goal.page_count * goal.page_size
+    and has_fingerprint_of(change, file)
+}
 
+fn has_fingerprint_of(change: journal.Change, file: io.File) -> Bool {
+  goal = header_in_journal(change)
   found: Header? = header_in_file(file) catch Damaged(_) { none }
   if found is some(header) {
     is_from_before = change.old_size > 0 and header.fingerprint == goal.previous

@@ -366,3 +366,37 @@ test "any changed byte stops a file from being opened, unless a journal will rew
   expect create("index", 64) fails Damaged { .. }
   expect Fs.files == files
 }
+
+// Returns the text of page 1, and the first damage that was skipped.
+fn salvaged() -> (Text, Text?) {
+  var skipped = Skipped()
+  text = open_to_salvage("index", edit skipped).read(1).cut(0).0.utf8_lossy()
+  (text, skipped.first.map(damage => copy damage.problem))
+}
+
+test "salvage uses a file's own journal, whatever the file's size" {
+  create_with(["one", "two"])
+  leave_journal(1, "new")
+  io.open_to_write("index/pages").resize(each(64, 191, 192, 193, 300))
+  expect salvaged() == ("new", none)
+}
+
+test "salvage skips a journal that was written for other pages" {
+  create_with(["one", "two"])
+  older = io.read("index/pages")
+  change_page(2, "new")
+  leave_journal(1, "new")
+  io.save("index/pages", older)
+  if each(false, true) { remove_fingerprint() }
+  if each(false, true) { tear_header() }
+  expect salvaged() == ("one", other_pages)
+}
+
+test "salvage works out the page size if the header is lost" {
+  var pages = create("index", each(64, 65, 1000))
+  id = pages.allocate()
+  pages.write(id, copy "one".bytes)
+  pages.commit()
+  io.open_to_write("index/pages").write_at(0, [0; 64])
+  expect salvaged() == ("one", "the header isn't an index's")
+}

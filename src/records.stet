@@ -12,12 +12,17 @@ pub fn room_in_page(file: Pages) -> Size { file.capacity() - prefix_size }
 
 pub fn load<T: Bytes<Anywhere> + Owned>(file: Pages, id: PageId) -> T {
   var saved = List<u8>()
+  read_into(file, id, edit saved)
+  bytes.try_decode<T>(saved) else fail unreadable(id)
+}
+
+// Adds the record's bytes to `saved`. After a failure, it has those from before the bad page.
+pub fn read_into(file: Pages, id: PageId, edit saved: List<u8>) {
   file.follow(id, (each, page) => {
     used = Int(page.load_le16(link_size))
+    if used == 0 { fail unreadable(each) }  // It's free, and leads to all the other free pages.
     saved.extend(page.slice(prefix_size, prefix_size + used) else fail unreadable(each))
   })
-
-  bytes.try_decode<T>(saved) else fail unreadable(id)
 }
 
 fn unreadable(id: PageId) -> Damaged {

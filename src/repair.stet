@@ -17,6 +17,8 @@ import ./tree { Tree }
 pub type Phase = lifting | repairing_keys | reinserting | finished
 pub type StepSize = Int where it >= 1, "has to be at least 1"
 
+pub fn Phase.has_old_rules(self) -> Bool { self is :lifting | :repairing_keys }
+
 // The counts cover the whole repair, however many runs it has taken.
 pub data Progress { phase: Phase, lifted: Size = 0, repaired_keys: Size = 0 }
 
@@ -63,7 +65,7 @@ pub fn Repair.new_rules(self) -> read Rules { @held.by_new.rules }
 
 // The entries that are out of the main tree, sorted by the same rules as it is.
 pub fn Repair.lifted(self) -> read Tree {
-  if @progress.phase is :lifting | :repairing_keys { @held.by_old } else { @held.by_new }
+  if @progress.phase.has_old_rules() { @held.by_old } else { @held.by_new }
 }
 
 // Handles up to `size` entries or keys. The caller commits each step whole.

@@ -1,0 +1,81 @@
+// Reads what's left of a damaged index. Its pages may be from different commits, so nothing here
+// relies on the trees being in order, or on an entry being in only one place.
+import ./collation { Key, Rules }
+import ./damage { Skipped }
+import ./index { Catalog }
+import ./nodes { Entry, Store }
+import ./pages { PageId }
+import ./tree { Head }
+
+// `rules` are those in force, or none if every copy of them is lost.
+pub type Salvage { store: Store, catalog: Catalog, pub readonly rules: Rules? }
+
+// Fails with Damaged if the catalog is lost, since nothing else leads to the trees.
+pub fn open(folder: Path, edit skipped: Skipped) -> Salvage {
+  store = Store(pages.open_to_salvage(folder, edit skipped))
+  catalog = index.load_catalog(store)
+  var rules: Rules? = none
+  for head in all_trees(catalog) {
+    opened = skipped.attempt(() => tree.open(store, head)) else continue
+    if rules is none and trees_in_force(catalog).has(head) { rules = opened.rules }
+  }
+
+  Salvage { store, catalog, rules }
+}
+
+fn all_trees(catalog: Catalog) -> List<Head> {
+  saved = catalog.repair else return [catalog.main]
+  [catalog.main, saved.held.by_old, saved.held.by_new]
+}
+
+// The trees that are sorted by the rules in force.
+fn trees_in_force(catalog: Catalog) -> List<Head> {
+  saved = catalog.repair else return [catalog.main]
+  lifted = if saved.progress.phase.has_old_rules() { saved.held.by_old } else { saved.held.by_new }
+  [catalog.main, lifted]
+}
+
+// Visits every copy of an entry that sound pages lead to.
+fn Salvage.walk(self, edit skipped: Skipped, visit: fn(take Entry)) {
+  var pending = all_trees(@catalog).map(head => head.root).reversed(), seen = Set<PageId>()
+  while pending.pop() is some(id) {
+    if seen.has(id) { continue }
+    seen.add(id)
+    remains = @store.remains_of(id, edit skipped)
+    pending.append(remains.children.reversed())
+    for entry in take remains.entries { visit(entry) }
+  }
+}
+
+// Without the rules, lifted entries can't be put in their places, and come last.
+pub fn Salvage.entries(self, edit skipped: Skipped) -> List<Entry> {
+  var entries = List<Entry>(), names = Set<Text>()
+  @walk(edit skipped, (take entry) => {
+    if names.has(entry.name) { return }
+    names.add(entry.name)
+    entries.push(entry)
+  })
+
+  if @rules is some(rules) { entries.sort_by(entry => rules.key(entry.name)) }
+  entries
+}
+
+// Returns the entry whose name counts as equal to this one. Fails with Damaged if it isn't found,
+// and could be behind some damage.
+pub fn Salvage.find(edit self, name: Str) -> Entry? {
+  var in_the_way = Skipped()
+  for head in trees_in_force(@catalog) {
+    found = in_the_way.attempt(() => tree.open(@store, head).find(edit @store, name)) else continue
+    if found is not none { return found }
+  }
+
+  // A walk gets further than a search, which needs the rules, and whole nodes that are in order.
+  key = @key_of(name)
+  var matching: Entry? = none, elsewhere = Skipped()
+  @walk(edit elsewhere, (take entry) => if @key_of(entry.name) == key { matching = entry })
+  if matching is none and in_the_way.first is some(damage) { fail damage }
+  matching
+}
+
+// Without the rules, a name is only known to equal itself.
+fn Salvage.key_of(self, name: Str) -> Key { @rules?.key(name) else copy name.bytes }
