@@ -935,3 +935,18 @@ test "salvage gets past a wrong size, a bad leaf and a damaged journal" with sce
       == failure(4, "the index is damaged: the journal fails its checksum")
   })
 }
+
+const stdin_message = "--stdin only reads a NAME, which has to be given as -"
+
+test "a value or a new name on standard input isn't stored as a dash" with scenarios {
+  scenarios.run(main, autostart: false, files: [("rules", "a 2\nb 3\nc 1\n")], () => {
+    _ = output_of("ix create rules")
+    _ = output_of("ix load", "a\t1\nb\t2\nc\t3\n")
+    expect run_command("ix set a - --stdin", input: "long value\n") == failure(2, stdin_message)
+    expect run_command("ix rename b - --stdin", input: "bb\n") == failure(2, stdin_message)
+    expect output_of("ix set - - --stdin", "c\n") == ""
+    expect output_of("ix list") == "c\t-\na\t1\nb\t2\n"
+    expect output_of("ix rename - - --stdin", "b\n") == "" and output_of("ix set a -") == ""
+    expect output_of("ix list") == "c\t-\na\t-\n-\t2\n"
+  })
+}
