@@ -950,3 +950,14 @@ test "a value or a new name on standard input isn't stored as a dash" with scena
     expect output_of("ix list") == "c\t-\na\t-\n-\t2\n"
   })
 }
+
+test "no command that takes a NAME ignores --stdin" with scenarios {
+  command = each("add", "set", "rename", "delete", "get", "get --salvage")
+  operand = if command is "add" | "set" | "rename" { each("-", "b") } else { "" }
+  with_sample(() => {
+    saved = saved_pages()
+    expect run_command("ix {command} {each("a", "h", "''")} {operand} --stdin", input: "d\n")
+      == failure(2, stdin_message)
+    expect saved_pages() == saved
+  })
+}
