@@ -1,9 +1,7 @@
 # Notes
 
 ## Open questions about the spec
-- For `load --update`, is a name "already there" if it only counts as equal to an entry's, as `A` may
-  to `a`? For now it isn't, and its line is refused, since rule 4 forbids overwriting that entry. So
-  if an export respells a name, `rename` the entry first.
+None.
 
 ## Rules that must always hold
 1. I can find every entry, with its value, at any point of a repair.

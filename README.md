@@ -26,7 +26,8 @@ Build it with `stet build -o tmp/recollate`, and put that program on your PATH.
 ## Commands
 Each is `recollate INDEX COMMAND`, where INDEX is a folder. Put `--` before a name that starts with
 a dash. If a NAME has a zero byte or is too long for a command line, write `-` in its place, add
-`--stdin`, and give it on standard input.
+`--stdin`, and give it on standard input. With any other NAME, `--stdin` is refused. A VALUE or a NEW
+of `-` is always a plain dash, so use `load --update` for a value that's too long.
 
 | Command | What it does |
 |-|-|

@@ -51,7 +51,7 @@ claim never uses repair.Repair.step except [commands.run_repair]
 // Keeps an index of unique names in the folder INDEX, and repairs it when its sorting rules change.
 data Options {
   folder: cli.File,
-  stdin: Bool,  // read a NAME that's given as - from standard input
+  stdin: Bool,  // read NAME, which has to be given as -, from standard input
   command: Command,
 }
 
@@ -105,11 +105,12 @@ const could_not_run: u8 = 2
 const needs_decision: u8 = 3
 const damaged: u8 = 4
 
+data StdinWithoutDash {}
+
 // A command line can't hold a name that has a zero byte, or a very long one.
 fn name_from(argument: Str, uses_stdin: Bool = false) -> Text {
-  if not (uses_stdin and argument == "-") {
-    return lines.parse_name(system.raw_name_bytes(argument))
-  }
+  if not uses_stdin { return lines.parse_name(system.raw_name_bytes(argument)) }
+  if argument != "-" { fail StdinWithoutDash {} }
 
   input = io.read_stdin()
   lines.parse_name(input.strip_suffix("\r\n") else input.strip_suffix("\n") else input)
@@ -225,6 +226,8 @@ fn main() -> u8 {
           "another program changed the index meanwhile, or replaced it, so run this command again",
         )
       }
+      StdinWithoutDash(_) =>
+        report(could_not_run, "--stdin only reads a NAME, which has to be given as -")
       lines.BadEntry(bad) => report(could_not_run, bad.message)
       commands.UnreadableLine(bad) => {
         report(could_not_run, "line {bad.line_number}: {bad.problem.message}")

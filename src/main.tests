@@ -89,7 +89,7 @@ test "any name that can be loaded can be found, changed and deleted" (name: Text
 test "standard input is only read for a dash with --stdin, and has to be one name" with scenarios {
   with_index(() => {
     _ = output_of("ix add - 1", "b")
-    _ = output_of("ix add a 2 --stdin", "b")
+    _ = output_of("ix add - 2 --stdin", "a")
     expect output_of("ix list") == "-\t1\na\t2\n"
     expect run_command("ix delete - --stdin") == failure(2, "a name can't be empty")
     expect run_command("ix delete - --stdin", input: "a\nb\n")
