@@ -813,7 +813,7 @@ test "an update and another command act as if one ran after the other" with scen
   })
 }
 
-fn move_folder(from: Path, to: Path) {
+fn move(from: Path, to: Path) {
   main_host().edit_disk((edit disk) => {
     with Fs = edit disk { expect Fs.rename(:path(from), :path(to)) is :done }
   })
@@ -838,8 +838,8 @@ test "whenever a writer's folder is swapped, even in a commit, both indexes stay
         1m,
         () => run_command("ix {command}"),
         _ => {
-          move_folder("ix", "aside")
-          move_folder("backup", "ix")
+          move("ix", "aside")
+          move("backup", "ix")
           if is_killed { scenarios.kill() }
         },
       )
@@ -849,10 +849,32 @@ test "whenever a writer's folder is swapped, even in a commit, both indexes stay
       expect is_killed or outcome.exit_code == 0 or outcome == failure(1, overtaken_message)
       _ = output_of("aside check")
 
-      move_folder("ix", "backup")
-      move_folder("aside", "ix")
+      move("ix", "backup")
+      move("aside", "ix")
       main_host().edit_disk((edit disk) => _ = disk.files.swap_remove("ix/journal"))
       write_file("ix/pages", mine)
+    }
+
+    panic("some of the command's file operations weren't tried")
+  })
+}
+
+test "whenever a writer's pages are replaced, it doesn't call a lost change safe" with scenarios {
+  with_sample(() => {
+    mine = saved_pages()
+    for operation in 2..1000 {
+      write_file("backup", mine)
+      (outcome, swapped) = sim.pause_at_file_operation(
+        operation,
+        1m,
+        () => run_command("ix add b 0"),
+        _ => move("backup", "ix/pages"),
+      )
+
+      if swapped is none { return }
+      if outcome.exit_code != 0 { expect outcome == failure(1, overtaken_message) }
+      expect saved_pages() == mine
+      main_host().edit_disk((edit disk) => _ = disk.files.swap_remove("ix/journal"))
     }
 
     panic("some of the command's file operations weren't tried")
