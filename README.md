@@ -89,7 +89,7 @@ exits with 1. A commit that has already begun stays with the old folder, whereve
 command may succeed though the new index doesn't have its change.
 
 Replacing only `pages`, or copying files into the folder, isn't safe during a commit. The commit may
-write over a copy, or a kill may leave its `journal` beside the new pages, to be moved away by hand.
+write over a copy, or leave its `journal` beside the new pages, to be moved away by hand.
 
 ## Salvaging a damaged index
 If any page is damaged, every command exits with 4, except `get`, `list` and `rules` with `--salvage`.

@@ -173,6 +173,18 @@ fn Writer.is_in_place(self, pages: io.Stat?) -> Bool {
 
 fn identity(stat: io.Stat?) -> (Int, Int)? { stat.map(found => (found.device, found.inode)) }
 
+fn Writer.refuse_if_replaced(self, pages: io.Stat?) {
+  if not @is_in_place(pages) { fail Overtaken {} }
+}
+
+// A commit fails if its index is removed meanwhile, and its change then isn't safe anywhere.
+fn Writer.commit(self, file: io.File, change: journal.Change) {
+  journal.commit(@folder, file, change) catch e {
+    @refuse_if_replaced(file.stat())
+    fail e
+  }
+}
+
 // Checks the pages, and then finishes a commit that the last writer left.
 fn recover(take writer: Writer, take file: io.File) -> Pages {
   // A journal is only written to a file that it has been found to belong to.
@@ -190,19 +202,17 @@ fn recover(take writer: Writer, take file: io.File) -> Pages {
   }
 
   lock_in_turn(writer.folder.lock(), file)
-  if not writer.is_in_place(file.stat()) { fail Overtaken {} }
+  writer.refuse_if_replaced(file.stat())
   unfinished = unfinished_commit(writer.folder, file)
   var pages = as_committed(file, unfinished)
   pages.check()
   pages.staged = Map()
 
   if unfinished is some(change) {
+    writer.refuse_if_replaced(pages.file?.stat())  // Checking a large file takes a while.
+
     // The journaled change is an earlier command's, so don't let a failure suggest otherwise.
-    journal.commit(
-      writer.folder,
-      saved_file(pages.file),
-      change,
-    ) catch journal.OnlyJournaled(failed) {
+    writer.commit(saved_file(pages.file), change) catch journal.OnlyJournaled(failed) {
       fail failed.cause
     }
   }
@@ -270,7 +280,8 @@ spec fn is_still_its_own() -> Bool {
 
 // Fails with Overtaken unless the index is where this writer found it, and as this writer left it.
 pub fn Pages.refuse_if_overtaken(self) {
-  if not writer_of(@writer).is_in_place(@file?.stat()) or @has_other_commit() { fail Overtaken {} }
+  writer_of(@writer).refuse_if_replaced(@file?.stat())
+  if @has_other_commit() { fail Overtaken {} }
 }
 
 // Pages may be copied over these, and a second writer gets in if someone takes `writer.lock` for a
@@ -306,16 +317,16 @@ pub fn Pages.commit(edit self) {
   @header.fingerprint = @next_fingerprint()
   @stage(0, encode_header(@header))
   change = journal.Change { old_size: @saved_size, writes: replace(edit @staged, Map()) }
-  folder = writer_of(@writer).folder
+  writer = writer_of(@writer)
   if @file is none {
     @refuse_if_overtaken()
-    @file = create_file(folder, change)
+    @file = create_file(writer.folder, change)
   }
 
   file = saved_file(@file)
-  lock_in_turn(folder.lock(), file)
+  lock_in_turn(writer.folder.lock(), file)
   @refuse_if_overtaken()
-  journal.commit(folder, file, change)
+  writer.commit(file, change)
   file.unlock() catch cause { fail journal.OnlyJournaled { cause } }
   @saved_size = @header.page_count * @header.page_size
   @saved_fingerprint = @header.fingerprint
