@@ -70,8 +70,8 @@ None.
 - A command waits for another without a limit, and says so on standard error after 10 seconds.
 - `writer.lock` stays in the folder, and is never stale. If it's removed while a command runs, two
   writers can get in. The one that's overtaken commits nothing more, and exits with 1.
-- A writer takes a `pages` that was overwritten in place, as by `cp`, for its own if it had yet to
-  read it, or if the new bytes are the same as the old.
+- A writer takes a `pages` that was overwritten in place, as by `cp`, for its own if it was still
+  waiting for another writer, or if the new bytes are the same as the old.
 - A repair needs room for two copies of the lifted entries. Freed pages are used again, but the file
   never shrinks.
 - A `journal` that was written for other pages is damage: without `--salvage`, every command exits

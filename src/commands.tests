@@ -102,8 +102,8 @@ test "however its index is replaced, a writer that has begun its work changes no
 
 test "a writer that was waiting as its index was replaced finishes neither one's journal" {
   folders: List<Path> = ["ix", "new"]
-  for folder in folders {
-    create_with(folder, "a\t1\n")
+  for at, folder in folders {
+    create_with(folder, "a\t{at}\n")
     if each(false, true) {
       Disk.syncs_before_failure = 2  // These save the journal.
       expect change(folder, (edit opened) => opened.delete("a")) fails journal.OnlyJournaled { .. }
@@ -111,10 +111,11 @@ test "a writer that was waiting as its index was replaced finishes neither one's
     }
   }
 
-  // It has yet to read the pages, so it takes new contents of the same file for its own.
-  swap = each(Swap.all.filter(swap => swap is not :pages_overwritten))
+  // New contents of the same file can't be told from the commit of a writer that it waited for.
+  swap = each(Swap.all)
+  is_behind_writer = swap is not :pages_overwritten and each(false, true)
   var files = copy Fs.files
-  lock = if each(false, true) { io.lock("ix/pages") } else { io.lock("ix/writer.lock") }
+  lock = if is_behind_writer { io.lock("ix/writer.lock") } else { io.lock("ix/pages") }
   expect_overtaken(
     lock,
     () => run_repair("ix", none, none, 1, none),

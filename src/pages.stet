@@ -201,8 +201,11 @@ fn recover(take writer: Writer, take file: io.File) -> Pages {
       and checked.header == result.header
   }
 
+  header_before_wait = file.read_exact(0, header_size)
   lock_in_turn(writer.folder.lock(), file)
   writer.refuse_if_replaced(file.stat())
+  if file.read_exact(0, header_size) != header_before_wait { fail Overtaken {} }
+
   unfinished = unfinished_commit(writer.folder, file)
   var pages = as_committed(file, unfinished)
   pages.check()
