@@ -75,8 +75,8 @@ None.
 - A repair needs room for two copies of the lifted entries. Freed pages are used again, but the file
   never shrinks.
 - A `journal` that was written for other pages is damage: without `--salvage`, every command exits
-  with 4, and leaves both files as they are. So when you put back a copy of `pages`, move the `journal` away. A copy from
-  just before the journal's own commit does fit it, and gets that commit.
+  with 4, and leaves both files as they are. So when you put back a copy of `pages`, move the `journal`
+  away. A copy from just before the journal's own commit does fit it, and gets that commit.
 - A `pages` file with no bytes is damage, and so is a missing one whose `journal` is there, unless
   that's the journal of an interrupted `create`. `create` doesn't replace a damaged index, so remove
   its folder first.

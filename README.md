@@ -100,8 +100,8 @@ that's damaged or was written for other pages.
 by an unfinished repair. If it skipped anything, it says "incomplete" and exits with 4. `get` and
 `rules` exit with 0 if they reach their answer, and with 4 if damage blocks the way. To rebuild:
 
-    recollate ix rules --salvage > saved.rules
-    recollate ix list --salvage > saved.tsv  # It's worth going on after exit 4.
+    recollate ix rules --salvage > saved.rules  # If this fails, use your own file of rules.
+    recollate ix list --salvage > saved.tsv     # It's worth going on after exit 4.
     recollate new create saved.rules
     recollate new load saved.tsv
     mv ix ix.damaged; mv new ix
@@ -111,8 +111,8 @@ If a repair was unfinished, run it again on the new index. These can't be salvag
   pages, the entries after a bad one are lost too. A lifted entry has two copies, and either will do.
 - Anything at all if the catalog is bad. That's page 1, and with very small pages, maybe one more. If
   the root is bad, only lifted entries are left. A bad header loses nothing.
-- The rules, if every copy is bad, so use your own file. Any lifted entries are then listed last, and
-  `get` needs the exact spelling.
+- The rules, if every copy is bad. Any lifted entries are then listed last, and `get` needs the
+  exact spelling.
 - The change in a journal that was skipped. If it was half made, or a page has gone back to an older
   version, entries may be missing or have old values, and deleted ones may be back. Salvage can't tell
   that a page is old, so that alone doesn't make it exit with 4.
@@ -199,8 +199,8 @@ The proofs about plans, sheets and updates rely on two things that are only test
   that check, and that a failed step isn't committed.
 - That the checksums stored in the pages add up to the fingerprint. This catches a page that was
   swapped for its own older version, or a journal that was removed with its commit half made. It's
-  proved that this check tests a checksum for every page after the header, and that an existing index
-  is only opened or written to after it has passed, except to salvage it. Nothing can tell that the
+  proved that this check tests a checksum for every page after the header, and that an index is only
+  opened or written to after it has passed, except to create or salvage it. Nothing can tell that the
   whole index went back to an earlier commit.
 
 **Only tested:**
