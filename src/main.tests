@@ -378,6 +378,27 @@ test "a repair can be paused in each phase, and holds off changes until it's fin
   })
 }
 
+test "a paused repair still ignores case, and ends with ch as a letter of its own" with scenarios {
+  before = "# Case is ignored.\na 1.1\nA 1.1\nc 2.1\nd 3.1\nh 4.1\ns 5.1\nß 5.1 5.1\n"
+  after = "a 1.1\nA 1.2\nc 2.1\nd 3.1\nh 4.1\nch 5.1\ns 6.1\nß 6.1 6.1\n"
+  scenarios.run(main, autostart: false, files: [("old", before), ("new", after)], () => {
+    expect output_of("ix create old") == ""
+    expect output_of("ix load", "cha\t1\nAd\t2\nda\t3\nha\t4\naß\t5\nz\t6") == "added 6 entries\n"
+    expect run_command("ix delete ad")
+      == failure(1, `no entry is named exactly "ad", but there is "Ad"`)
+
+    counts = "1 entry lifted out, 0 branch keys replaced\n"
+    expect output_of("ix repair new --step-size 1 --steps 1")
+      == "the repair is replacing branch keys, and the old rules are in force: {counts}"
+    expect output_of("ix get chA") == "cha\t1\n"
+    expect run_command("ix add s 7")
+      == failure(1, "a repair is unfinished: run `repair` with no rules to finish it")
+
+    expect output_of("ix repair") == "the repair is finished: {counts}"
+    expect output_of("ix list") == "Ad\t2\naß\t5\nda\t3\nha\t4\ncha\t1\nz\t6\n"
+  })
+}
+
 test "equal names stop a repair until they've been decided" with scenarios {
   with_sample(() => {
     _ = output_of("ix load", "B-a\tx\nba-\ty\n-d\tz\n")
