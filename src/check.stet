@@ -3,7 +3,7 @@
 import ./collation { Key }
 import ./damage { Damaged }
 import ./nodes { Store }
-import ./pages { PageId }
+import ./pages/page { PageId }
 import ./tree { Tree }
 
 fn verify(is_sound: Bool, problem: Str) {

@@ -1,5 +1,6 @@
 import system { FakeDisk }
 import ./nodes { Branch, Entry, Node }
+import ./pages
 import ./samples { rules_from }
 
 with Fs, Disk, FileInfo, FileControl = FakeDisk.new()

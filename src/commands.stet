@@ -9,7 +9,7 @@ import ./index { Index, Refusal, RefusedLine }
 import ./journal
 import ./lines
 import ./nodes { Entry }
-import ./pages { PageSize }
+import ./pages/page { PageSize }
 import ./repair { EqualNames, Progress, StepSize }
 import ./salvage
 import ./sheet { Sheet }

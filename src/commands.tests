@@ -2,7 +2,8 @@ import random
 import system { FakeDisk }
 import tasks
 import ./nodes { Store }
-import ./pages { Overtaken, PageId }
+import ./pages { Overtaken }
+import ./pages/page { PageId }
 import ./tree
 
 with Fs, Disk, FileInfo, FileControl = FakeDisk.new()

@@ -5,7 +5,7 @@ import ./check
 import ./collation { Rules }
 import ./damage { Damaged }
 import ./nodes { Entry, Store }
-import ./pages { PageId }
+import ./pages/page { PageId }
 import ./tree { Head, Tree }
 
 pub data Heads { by_old: Head, by_new: Head }

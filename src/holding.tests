@@ -1,4 +1,5 @@
 import system { FakeDisk }
+import ./pages
 import ./samples { rules_from }
 
 with Fs, Disk, FileInfo, FileControl = FakeDisk.new()

@@ -3,7 +3,8 @@ import bytes { Bytes }
 import ./check
 import ./collation { Rules }
 import ./nodes { Entry, Store }
-import ./pages { PageId, PageSize }
+import ./pages
+import ./pages/page { PageId, PageSize }
 import ./records
 import ./repair { Progress, Repair, StepSize }
 import ./survey { Survey }

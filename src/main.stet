@@ -11,11 +11,12 @@ import ./index { Refusal }
 import ./journal
 import ./lines
 import ./nodes { Entry }
-import ./pages { PageSize }
+import ./pages
+import ./pages/page { PageSize }
 import ./repair { StepSize }
 import ./salvage
-import ./weights
 import ./tree
+import ./weights
 
 // Only a commit writes to a file, or replaces or removes one.
 claim never uses journal.commit except [pages.recover, pages.Pages.commit]

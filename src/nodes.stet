@@ -2,7 +2,8 @@
 import bytes { Bytes }
 import io
 import ./damage { Damaged, Skipped }
-import ./pages { PageId, Pages }
+import ./pages { Pages }
+import ./pages/page { PageId }
 import ./records
 
 pub data Entry { name: Text, value: Text }

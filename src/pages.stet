@@ -2,42 +2,21 @@
 //
 // It's kept in a folder, as `pages`, beside a `journal` during a commit and a `writer.lock`. One
 // writer at a time has it open. Readers are only kept out while that writer commits.
-import crc
 import io
-import splitmix
 import ./damage { Damaged, Skipped }
 import ./journal
-
-const min_page_size = 64
-const max_page_size = 65_536
-
-pub type PageSize = Int where min_page_size <= it <= max_page_size, "has to be from 64 to 65536"
-pub type PageId = Size
-
-// Page 0 is the header, so its number can also end a list of pages.
-pub const no_page: PageId = 0
+import ./pages/fingerprints { Fingerprint, saved_share, share_of }
+import ./pages/headers { Header }
+import ./pages/page {
+  PageId, PageSize, bad_checksum, checksum_size, each_page, is_sound, max_page_size, min_page_size,
+  no_page, read_page, verified, with_checksum,
+}
 
 pub type OpenError = no_index | exists
 
 // The index was changed, replaced or removed after this writer opened it, so its commit wasn't
 // made.
 pub data Overtaken {}
-
-const magic = "recoll01"
-const header_size = 44
-const checksum_size = 4
-
-// Stands for all the pages after the header, by adding up a share from each. It's none in a header
-// from before there were fingerprints, and the next writer gives that file one.
-type Fingerprint = u64
-
-data Header {
-  page_size: PageSize,
-  page_count: Size,
-  first_free: PageId,
-  fingerprint: Fingerprint? = none,
-  previous: Fingerprint? = none,  // The one from before the commit that wrote this header.
-}
 
 // `folder` is where `path` led when the writer began. The lock is held until this is dropped.
 type Writer { path: Path, folder: io.Folder, _lock: io.File }
@@ -101,9 +80,9 @@ pub fn open_to_read(folder: Path) -> Pages {
 pub fn open_to_salvage(folder: Path, edit skipped: Skipped) -> Pages {
   file = open_shared(folder)
   unfinished = skipped.attempt(() => commit_to_salvage(folder, file)) else none
-  goal = unfinished.map(change => header_in_journal(change))
+  goal = unfinished.map(change => headers.in_journal(change))
   page_size = goal?.page_size
-    else skipped.attempt(() => header_in_file(file).page_size)
+    else skipped.attempt(() => headers.in_file(file).page_size)
     else guess_page_size(file)
 
   saved_size = file.size()
@@ -135,9 +114,14 @@ fn open_shared(folder: Path) -> io.File {
 
 // The pages as they'll be once the unfinished commit, if there is one, is in the file.
 fn as_committed(take file: io.File, take unfinished: journal.Change?) -> Pages {
-  header = if unfinished is some(change) { header_in_journal(change) } else { read_header(file) }
+  header = if unfinished is some(change) {
+    headers.in_journal(change)
+  } else {
+    headers.in_file_of_right_size(file)
+  }
+
   Pages {
-    saved_size: header.page_count * header.page_size,
+    saved_size: header.file_size(),
     saved_fingerprint: header.fingerprint,
     file,
     writer: none,
@@ -201,10 +185,10 @@ fn recover(take writer: Writer, take file: io.File) -> Pages {
       and checked.header == result.header
   }
 
-  header_before_wait = file.read_exact(0, header_size)
+  header_before_wait = headers.raw_bytes(file)
   lock_in_turn(writer.folder.lock(), file)
   writer.refuse_if_replaced(file.stat())
-  if file.read_exact(0, header_size) != header_before_wait { fail Overtaken {} }
+  if headers.raw_bytes(file) != header_before_wait { fail Overtaken {} }
 
   unfinished = unfinished_commit(writer.folder, file)
   var pages = as_committed(file, unfinished)
@@ -235,7 +219,7 @@ fn unfinished_commit(folder: io.Folder, file: io.File) -> journal.Change? {
 // journal's.
 fn commit_to_salvage(folder: Path, file: io.File) -> journal.Change? {
   change = try journal.unfinished(io.Folder.open_to_read(folder))
-  can_tell = change.old_size > 0 and header_in_journal(change).fingerprint is not none
+  can_tell = change.old_size > 0 and headers.in_journal(change).fingerprint is not none
   fits = if can_tell { has_fingerprint_of(change, file) } else { is_written_for(change, file) }
   if not fits { fail foreign_journal() }
   change
@@ -247,14 +231,13 @@ fn foreign_journal() -> Damaged {
 
 // True if the file is as it was just before this commit, or has some or all of the commit in it.
 fn is_written_for(change: journal.Change, file: io.File) -> Bool {
-  goal = header_in_journal(change)
-  change.old_size <= file.size() <= goal.page_count * goal.page_size
-    and has_fingerprint_of(change, file)
+  goal = headers.in_journal(change)
+  change.old_size <= file.size() <= goal.file_size() and has_fingerprint_of(change, file)
 }
 
 fn has_fingerprint_of(change: journal.Change, file: io.File) -> Bool {
-  goal = header_in_journal(change)
-  found: Header? = header_in_file(file) catch Damaged(_) { none }
+  goal = headers.in_journal(change)
+  found: Header? = headers.in_file(file) catch Damaged(_) { none }
   if found is some(header) {
     is_from_before = change.old_size > 0 and header.fingerprint == goal.previous
     if not is_from_before and header.fingerprint != goal.fingerprint { return false }
@@ -262,7 +245,9 @@ fn has_fingerprint_of(change: journal.Change, file: io.File) -> Bool {
   }
 
   // The header was torn by the crash, or has no fingerprint, so the other pages have to tell.
-  goal.fingerprint is none or goal.fingerprint == whole_fingerprint(file, change.writes, goal)
+  goal.fingerprint is none
+    or goal.fingerprint
+      == fingerprints.of_all_pages(file, change.writes, goal.page_size, goal.page_count)
 }
 
 // Locks aren't granted in order, so whoever waits for the file holds the folder's lock meanwhile.
@@ -294,7 +279,7 @@ fn Pages.has_other_commit(self) -> Bool {
   if file.size() != @saved_size { return true }
   @saved_size > 0
     and (journal.exists(writer_of(@writer).folder)
-      or header_in_file(file).fingerprint != @saved_fingerprint)
+      or headers.in_file(file).fingerprint != @saved_fingerprint)
 }
 
 fn writer_of(writer: read Writer?) -> read Writer {
@@ -318,7 +303,7 @@ pub fn Pages.commit(edit self) {
 
   @header.previous = @header.fingerprint
   @header.fingerprint = @next_fingerprint()
-  @stage(0, encode_header(@header))
+  @stage(0, headers.encode(@header))
   change = journal.Change { old_size: @saved_size, writes: replace(edit @staged, Map()) }
   writer = writer_of(@writer)
   if @file is none {
@@ -331,64 +316,22 @@ pub fn Pages.commit(edit self) {
   @refuse_if_overtaken()
   writer.commit(file, change)
   file.unlock() catch cause { fail journal.OnlyJournaled { cause } }
-  @saved_size = @header.page_count * @header.page_size
+  @saved_size = @header.file_size()
   @saved_fingerprint = @header.fingerprint
 }
 
 // The fingerprint that the file will have once the staged pages are in it.
 fn Pages.next_fingerprint(self) -> Fingerprint {
-  var sum = @header.fingerprint else return whole_fingerprint(@file, @staged, @header)
+  size = @header.page_size
+  var sum = @header.fingerprint
+    else return fingerprints.of_all_pages(@file, @staged, size, @header.page_count)
+
   for offset, page in @staged {
-    if offset < @saved_size { sum = sum -% saved_share(@file, @header.page_size, offset) }
+    if offset < @saved_size { sum = sum -% saved_share(saved_file(@file), size, offset) }
     sum = sum +% share_of(page)
   }
 
   sum
-}
-
-fn whole_fingerprint(
-  file: read io.File?,
-  staged: Map<Size, List<u8>>,
-  header: Header,
-) -> Fingerprint {
-  var sum: Fingerprint = 0
-  each_page(file, staged, header, (_, page) => sum = sum +% share_of(page))
-  sum
-}
-
-// Passes on each page after the header, with its checksum, which hasn't been tested.
-fn each_page<E>(
-  file: read io.File?,
-  staged: Map<Size, List<u8>>,
-  header: Header,
-  visit: fn(PageId, [u8]) fails E | Damaged,
-) {
-  size = header.page_size
-  per_read = max_page_size / size
-  var buffer = List.filled(per_read * size, u8(0)), filled = 0
-  for id in 1..header.page_count {
-    at = (id - 1) % per_read * size
-    if at == 0 and file is some(saved) { filled = saved.read_at(id * size, edit buffer) }
-    page = if staged.get(id * size) is some(newer) {
-      newer[..]
-    } else {
-      buffer[..filled].slice(at, at + size) else fail ends_before(id)
-    }
-
-    visit(id, page)
-  }
-}
-
-fn saved_share(file: read io.File?, size: PageSize, offset: Size) -> Fingerprint {
-  page_end = saved_file(file).read_exact(offset + size - checksum_size, checksum_size)
-    else fail ends_before(offset / size)
-
-  share_of(page_end)
-}
-
-// A checksum is scrambled first, or like changes to two pages could cancel out.
-fn share_of(page_end: [u8]) -> Fingerprint {
-  splitmix.mix(page_end.load_le32(page_end.size - checksum_size))
 }
 
 fn saved_file(file: read io.File?) -> read io.File {
@@ -403,7 +346,7 @@ fn Pages.check(self) {
   }
 
   var sum: Fingerprint = 0
-  each_page(@file, @staged, @header, (id, page) => {
+  each_page(@file, @staged, @header.page_size, @header.page_count, (id, page) => {
     if not is_sound(page, @header.page_size, id) { fail bad_checksum(id) }
     sum = sum +% share_of(page)
   })
@@ -438,13 +381,8 @@ pub fn Pages.write(edit self, id: PageId, take contents: List<u8>) {
   @stage(id, contents)
 }
 
-fn Pages.stage(edit self, id: PageId, take page: List<u8>) {
-  require page.size <= @capacity()
-
-  page.reserve_exact(@header.page_size - page.size)
-  page.grow_to(@capacity(), 0)
-  page.put_le32(checksum(id, page))
-  @staged[id * @header.page_size] = page
+fn Pages.stage(edit self, id: PageId, take contents: List<u8>) {
+  @staged[id * @header.page_size] = with_checksum(contents, @header.page_size, id)
 }
 
 // Returns a page that's all zeros.
@@ -494,87 +432,4 @@ pub fn Pages.chain(self, first: PageId) -> List<PageId> {
   var ids = List<PageId>()
   @follow(first, (id, _) => ids.push(id))
   ids
-}
-
-// The page's number is part of its checksum, to catch a good page in the wrong place.
-fn checksum(id: PageId, contents: [u8]) -> u32 {
-  crc.crc32c(crc.crc32c(0, u64(id).le_bytes()), contents)
-}
-
-fn read_page(file: io.File, size: PageSize, id: PageId) -> List<u8> {
-  page = file.read_exact(id * size, size) else fail ends_before(id)
-  verified(page, size, id)
-}
-
-fn ends_before(id: PageId) -> Damaged { Damaged { problem: "the file ends before page {id}" } }
-
-fn bad_checksum(id: PageId) -> Damaged { Damaged { problem: "page {id} fails its checksum" } }
-
-fn is_sound(page: [u8], size: PageSize, id: PageId) -> Bool {
-  end = size - checksum_size
-  page.size == size and page.load_le32(end) == checksum(id, page[..end])
-}
-
-// Returns the page without its checksum.
-fn verified(take page: List<u8>, size: PageSize, id: PageId) -> List<u8> {
-  if not is_sound(page, size, id) { fail bad_checksum(id) }
-  page.truncate(size - checksum_size)
-  page
-}
-
-fn encode_header(header: Header) -> List<u8> {
-  var page = copy magic.bytes
-  page.put_le32(u32(header.page_size))
-  page.put_le64(u64(header.page_count))
-  page.put_le64(u64(header.first_free))
-  page.put_le64(header.fingerprint else 0)
-  page.put_le64(header.previous else 0)
-  page
-}
-
-fn decode_header(page: [u8]) -> Header? {
-  if not page.starts_with(magic) { return none }
-  page_size = try PageSize.of(try page.le32(8))
-  page_count = try Size.of(try page.le64(12))
-  if page_count == 0 or Size.of(i128(page_count) * page_size) is none { return none }
-  first_free = try PageId.of(try page.le64(20))
-  fingerprint = unless_zero(try page.le64(28))
-  Header {
-    page_size,
-    page_count,
-    first_free,
-    fingerprint,
-    previous: unless_zero(try page.le64(36)),
-  }
-}
-
-fn unless_zero(saved: u64) -> Fingerprint? {
-  if saved == 0 { none } else { saved }
-}
-
-fn header_in_file(file: io.File) -> Header {
-  start = file.read_exact(0, header_size)
-    else fail Damaged { problem: "the file ends in its header" }
-
-  header = decode_header(start) else fail Damaged { problem: "the header isn't an index's" }
-  _ = read_page(file, header.page_size, 0)
-  header
-}
-
-// Every commit writes the header.
-fn header_in_journal(change: journal.Change) -> Header {
-  page = change.writes.get(0) else fail Damaged { problem: "the journal has no header" }
-  header = decode_header(page) else fail Damaged { problem: "the header isn't an index's" }
-  _ = verified(page, header.page_size, 0)
-  header
-}
-
-// The file mustn't have an unfinished commit.
-fn read_header(file: io.File) -> Header {
-  header = header_in_file(file)
-  if file.size() != header.page_count * header.page_size {
-    fail Damaged { problem: "the file isn't the size that its header gives" }
-  }
-
-  header
 }

@@ -171,13 +171,10 @@ fn change_page(id: PageId, text: Str) {
   pages.commit()
 }
 
+const fingerprint_offset = 28
+
 // A header of 64 bytes, as it was written before there were fingerprints.
-fn early_header(page: [u8]) -> List<u8> {
-  var early = copy page[..28]
-  early.grow_to(60, 0)
-  early.put_le32(checksum(0, early))
-  early
-}
+fn early_header(page: [u8]) -> List<u8> { with_checksum(copy page[..fingerprint_offset], 64, 0) }
 
 fn remove_fingerprint() {
   saved = io.read("index/pages")
@@ -190,7 +187,8 @@ test "a file from before there were fingerprints is sound, and a commit gives it
   expect open_to_read("index") succeeds
   change_page(1, "new")
   reader = open_to_read("index")
-  expect reader.header.fingerprint == whole_fingerprint(reader.file, Map(), reader.header)
+  expect reader.header.fingerprint
+    == fingerprints.of_all_pages(reader.file, Map(), 64, reader.count())
   expect text_of(1) == "new" and text_of(2) == "two"
 }
 
@@ -198,7 +196,7 @@ const other_pages = "the journal was written for other pages than these"
 
 fn tear_header() {
   var saved = io.read("index/pages")
-  saved[30] ^= 1
+  saved[fingerprint_offset + 2] ^= 1
   io.save("index/pages", saved)
 }
 

@@ -2,7 +2,8 @@
 // the lists mean that names, values and rules need no limit.
 import bytes { Anywhere, Bytes }
 import ./damage { Damaged }
-import ./pages { PageId, Pages, link_size, no_page }
+import ./pages { Pages, link_size }
+import ./pages/page { PageId, no_page }
 
 // After its link, a page says in two bytes how much of the record it has.
 const prefix_size = link_size + 2

@@ -10,7 +10,7 @@ import ./collation { Key, Rules }
 import ./damage { Damaged }
 import ./holding { Holding }
 import ./nodes { Store }
-import ./pages { PageId }
+import ./pages/page { PageId }
 import ./survey
 import ./tree { Tree }
 

@@ -1,5 +1,6 @@
 import system { FakeDisk }
 import ./nodes { Entry }
+import ./pages
 import ./samples { rules_from }
 
 with Fs, Disk, FileInfo, FileControl = FakeDisk.new()

@@ -4,7 +4,8 @@ import ./collation { Key, Rules }
 import ./damage { Skipped }
 import ./index { Catalog }
 import ./nodes { Entry, Store }
-import ./pages { PageId }
+import ./pages
+import ./pages/page { PageId }
 import ./tree { Head }
 
 // `rules` are those in force, or none if every copy of them is lost.

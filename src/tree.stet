@@ -3,7 +3,7 @@ import json
 import ./collation { Key, Rules }
 import ./damage { Damaged }
 import ./nodes { Branch, Entry, Node, Store }
-import ./pages { PageId }
+import ./pages/page { PageId }
 import ./records
 import ./weights { Table }
 

@@ -3,6 +3,7 @@ import random
 import system { FakeDisk }
 import ./check
 import ./pages
+import ./pages/page { PageSize }
 import ./samples { rules_from }
 
 with Fs, Disk, FileInfo, FileControl = FakeDisk.new()
@@ -136,7 +137,7 @@ test "a discarded tree leaves every page free" {
   check.check_pages(store, [])
 }
 
-fn pages_for(entries: [Entry], page_size: pages.PageSize) -> Int {
+fn pages_for(entries: [Entry], page_size: PageSize) -> Int {
   var store = Store(pages.create("index", page_size)), tree = create(edit store, rules_from(""))
   for entry in entries { expect tree.insert(edit store, entry) is none }
   store.commit()
