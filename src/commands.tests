@@ -2,7 +2,8 @@ import random
 import system { FakeDisk }
 import tasks
 import ./nodes { Store }
-import ./pages { Overtaken }
+import ./pages
+import ./pages/locks { Overtaken }
 import ./pages/page { PageId }
 import ./tree
 

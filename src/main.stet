@@ -12,6 +12,7 @@ import ./journal
 import ./lines
 import ./nodes { Entry }
 import ./pages
+import ./pages/locks
 import ./pages/page { PageSize }
 import ./repair { StepSize }
 import ./salvage
@@ -221,7 +222,7 @@ fn main() -> u8 {
       Refusal(refusal) => report(refused, explain(refusal))
       pages.OpenError(:exists) => report(refused, "there's already an index in {folder}")
       pages.OpenError(:no_index) => report(could_not_run, "there's no index in {folder}")
-      pages.Overtaken(_) => {
+      locks.Overtaken(_) => {
         report(
           refused,
           "another program changed the index meanwhile, or replaced it, so run this command again",

@@ -7,6 +7,7 @@ import ./damage { Damaged, Skipped }
 import ./journal
 import ./pages/fingerprints { Fingerprint, saved_share, share_of }
 import ./pages/headers { Header }
+import ./pages/locks { LastCommit, Writer, become_writer, has_file_to_itself, is_still_its_own }
 import ./pages/page {
   PageId, PageSize, bad_checksum, checksum_size, each_page, is_sound, max_page_size, min_page_size,
   no_page, read_page, verified, with_checksum,
@@ -14,21 +15,13 @@ import ./pages/page {
 
 pub type OpenError = no_index | exists
 
-// The index was changed, replaced or removed after this writer opened it, so its commit wasn't
-// made.
-pub data Overtaken {}
-
-// `folder` is where `path` led when the writer began. The lock is held until this is dropped.
-type Writer { path: Path, folder: io.Folder, _lock: io.File }
-
 // `staged` has whole pages by their offsets: for a writer its next commit, and for a reader a
 // commit that's only in the journal.
 pub type Pages {
   file: io.File?,  // The first commit makes it.
   writer: Writer?,
   header: Header,
-  saved_size: Size,
-  saved_fingerprint: Fingerprint? = none,
+  last_commit: LastCommit = LastCommit {},
   staged: Map<Size, List<u8>> = Map(),
 }
 
@@ -43,7 +36,7 @@ pub fn create(folder: Path, page_size: PageSize) -> Pages {
 
   refuse_lone_journal(folder)
   header = Header { page_size, page_count: 1, first_free: no_page }
-  Pages { file: none, writer, header, saved_size: 0 }
+  Pages { file: none, writer, header }
 }
 
 pub fn open_to_write(folder: Path) -> Pages {
@@ -85,10 +78,9 @@ pub fn open_to_salvage(folder: Path, edit skipped: Skipped) -> Pages {
     else skipped.attempt(() => headers.in_file(file).page_size)
     else guess_page_size(file)
 
-  saved_size = file.size()
-  page_count = max(saved_size / page_size, goal?.page_count else 1)
+  page_count = max(file.size() / page_size, goal?.page_count else 1)
   header = Header { page_size, page_count, first_free: no_page }
-  Pages { saved_size, file, writer: none, header, staged: unfinished?.writes else Map() }
+  Pages { file, writer: none, header, staged: unfinished?.writes else Map() }
 }
 
 // Finds the size that makes the page after a lost header sound.
@@ -108,7 +100,7 @@ fn open_shared(folder: Path) -> io.File {
     fail OpenError.no_index
   }
 
-  lock_in_turn(io.lock("{folder}/"), file, shared: true)
+  locks.lock_to_read(folder, file)
   file
 }
 
@@ -121,13 +113,16 @@ fn as_committed(take file: io.File, take unfinished: journal.Change?) -> Pages {
   }
 
   Pages {
-    saved_size: header.file_size(),
-    saved_fingerprint: header.fingerprint,
+    last_commit: last_commit_in(header),
     file,
     writer: none,
     header,
     staged: unfinished?.writes else Map(),
   }
+}
+
+fn last_commit_in(header: Header) -> LastCommit {
+  LastCommit { file_size: header.file_size(), fingerprint: header.fingerprint }
 }
 
 // Only the first commit's journal comes before the file. The file is looked for last, since other
@@ -137,35 +132,6 @@ fn refuse_lone_journal(folder: Path) {
   change = journal.unfinished(opened) else return
   if change.old_size > 0 and not io.exists("{folder}/pages") {
     fail Damaged { problem: "there's a journal, but its pages are missing" }
-  }
-}
-
-// Waits for any other writer.
-fn become_writer(path: Path) -> Writer {
-  folder = io.Folder.open_to_edit(path)
-  lock = folder.open_to_write("writer.lock", durable: false)
-  lock.lock()
-  Writer { path, folder, _lock: lock }
-}
-
-// True if the path still leads to this writer's folder, and to its pages, or to none if it has yet
-// to make them. Both are open, so nothing else can have been given their identities.
-fn Writer.is_in_place(self, pages: io.Stat?) -> Bool {
-  identity(io.stat(@path)) == identity(@folder.stat())
-    and identity(io.stat("{@path}/pages")) == identity(pages)
-}
-
-fn identity(stat: io.Stat?) -> (Int, Int)? { stat.map(found => (found.device, found.inode)) }
-
-fn Writer.refuse_if_replaced(self, pages: io.Stat?) {
-  if not @is_in_place(pages) { fail Overtaken {} }
-}
-
-// A commit fails if its index is removed meanwhile, and its change then isn't safe anywhere.
-fn Writer.commit(self, file: io.File, change: journal.Change) {
-  journal.commit(@folder, file, change) catch e {
-    @refuse_if_replaced(file.stat())
-    fail e
   }
 }
 
@@ -185,11 +151,7 @@ fn recover(take writer: Writer, take file: io.File) -> Pages {
       and checked.header == result.header
   }
 
-  header_before_wait = headers.raw_bytes(file)
-  lock_in_turn(writer.folder.lock(), file)
-  writer.refuse_if_replaced(file.stat())
-  if headers.raw_bytes(file) != header_before_wait { fail Overtaken {} }
-
+  writer.lock_to_recover(file)
   unfinished = unfinished_commit(writer.folder, file)
   var pages = as_committed(file, unfinished)
   pages.check()
@@ -250,36 +212,11 @@ fn has_fingerprint_of(change: journal.Change, file: io.File) -> Bool {
       == fingerprints.of_all_pages(file, change.writes, goal.page_size, goal.page_count)
 }
 
-// Locks aren't granted in order, so whoever waits for the file holds the folder's lock meanwhile.
-// That stops a repair from taking the file again and again ahead of a reader, and the reverse.
-fn lock_in_turn(take _turn: io.Lock, file: io.File, shared: Bool = false) {
-  file.lock(shared: shared)
-}
-
-spec fn has_file_to_itself() -> Bool {
-  (last io.File.lock(_, _, is_shared) returned _ and not is_shared) and io.File.unlock never called
-}
-
-// An index may be replaced during a wait for its lock, so only a later look counts.
-spec fn is_still_its_own() -> Bool {
-  last Writer.is_in_place returned true
-    and after io.File.lock returned _ { Writer.is_in_place returned true }
-}
-
 // Fails with Overtaken unless the index is where this writer found it, and as this writer left it.
 pub fn Pages.refuse_if_overtaken(self) {
-  writer_of(@writer).refuse_if_replaced(@file?.stat())
-  if @has_other_commit() { fail Overtaken {} }
-}
-
-// Pages may be copied over these, and a second writer gets in if someone takes `writer.lock` for a
-// leftover, and removes it.
-fn Pages.has_other_commit(self) -> Bool {
-  file = @file else return false
-  if file.size() != @saved_size { return true }
-  @saved_size > 0
-    and (journal.exists(writer_of(@writer).folder)
-      or headers.in_file(file).fingerprint != @saved_fingerprint)
+  writer = writer_of(@writer)
+  writer.refuse_if_replaced(@file?.stat())
+  if @file is some(file) { writer.refuse_if_changed(file, @last_commit) }
 }
 
 fn writer_of(writer: read Writer?) -> read Writer {
@@ -304,7 +241,7 @@ pub fn Pages.commit(edit self) {
   @header.previous = @header.fingerprint
   @header.fingerprint = @next_fingerprint()
   @stage(0, headers.encode(@header))
-  change = journal.Change { old_size: @saved_size, writes: replace(edit @staged, Map()) }
+  change = journal.Change { old_size: @last_commit.file_size, writes: replace(edit @staged, Map()) }
   writer = writer_of(@writer)
   if @file is none {
     @refuse_if_overtaken()
@@ -312,12 +249,10 @@ pub fn Pages.commit(edit self) {
   }
 
   file = saved_file(@file)
-  lock_in_turn(writer.folder.lock(), file)
-  @refuse_if_overtaken()
+  writer.lock_to_commit(file, @last_commit)
   writer.commit(file, change)
   file.unlock() catch cause { fail journal.OnlyJournaled { cause } }
-  @saved_size = @header.file_size()
-  @saved_fingerprint = @header.fingerprint
+  @last_commit = last_commit_in(@header)
 }
 
 // The fingerprint that the file will have once the staged pages are in it.
@@ -327,7 +262,7 @@ fn Pages.next_fingerprint(self) -> Fingerprint {
     else return fingerprints.of_all_pages(@file, @staged, size, @header.page_count)
 
   for offset, page in @staged {
-    if offset < @saved_size { sum = sum -% saved_share(saved_file(@file), size, offset) }
+    if offset < @last_commit.file_size { sum = sum -% saved_share(saved_file(@file), size, offset) }
     sum = sum +% share_of(page)
   }
 

@@ -299,7 +299,7 @@ test "a writer whose lock was removed doesn't overwrite the next writer's change
   slow.write(1, copy "slow".bytes)
   io.remove("index/writer.lock")
   change_page(1, "quick")
-  expect slow.commit() fails Overtaken {}
+  expect slow.commit() fails locks.Overtaken {}
   _ = take slow
   expect text_of(1) == "quick"
 }
