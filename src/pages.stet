@@ -12,6 +12,7 @@ import ./pages/page {
   PageId, PageSize, bad_checksum, checksum_size, each_page, is_sound, max_page_size, min_page_size,
   no_page, read_page, verified, with_checksum,
 }
+import ./pages/recovery { unfinished_commit }
 
 pub type OpenError = no_index | exists
 
@@ -21,7 +22,7 @@ pub type Pages {
   file: io.File?,  // The first commit makes it.
   writer: Writer?,
   header: Header,
-  last_commit: LastCommit = LastCommit {},
+  last_commit: LastCommit = LastCommit {},  // Only a writer needs this.
   staged: Map<Size, List<u8>> = Map(),
 }
 
@@ -34,7 +35,7 @@ pub fn create(folder: Path, page_size: PageSize) -> Pages {
     fail OpenError.exists
   }
 
-  refuse_lone_journal(folder)
+  recovery.refuse_lone_journal(folder)
   header = Header { page_size, page_count: 1, first_free: no_page }
   Pages { file: none, writer, header }
 }
@@ -51,36 +52,32 @@ pub fn open_to_write(folder: Path) -> Pages {
 }
 
 fn open_and_recover(folder: Path) -> Pages {
-  file = io.open_to_write("{folder}/pages", create: false) catch io.Error { reason: :missing, .. } {
-    refuse_lone_journal(folder)
-    fail OpenError.no_index
-  }
-
+  file = open_file(folder, path => io.open_to_write(path, create: false))
   recover(become_writer(folder), file)
 }
 
 // The pages stay as they are until the result is dropped. This writes nothing, even after a crash.
 pub fn open_to_read(folder: Path) -> Pages {
   file = open_shared(folder)
-  unfinished = unfinished_commit(io.Folder.open_to_read(folder), file)
-  pages = as_committed(file, unfinished)
-  pages.check()
-  pages
+  unfinished = unfinished_commit(io.Folder.open_to_read(folder), file, :has_to_fit)
+  checked_pages(file, unfinished)
 }
 
 // Like `open_to_read`, but a page is only checked as it's read. It takes the pages that the file
 // has, whatever its header says, and goes without a journal that it can't use.
 pub fn open_to_salvage(folder: Path, edit skipped: Skipped) -> Pages {
   file = open_shared(folder)
-  unfinished = skipped.attempt(() => commit_to_salvage(folder, file)) else none
+  unfinished = skipped.attempt(
+    () => unfinished_commit(io.Folder.open_to_read(folder), file, :may_be_wrong)
+  ) else none
+
   goal = unfinished.map(change => headers.in_journal(change))
   page_size = goal?.page_size
     else skipped.attempt(() => headers.in_file(file).page_size)
     else guess_page_size(file)
 
   page_count = max(file.size() / page_size, goal?.page_count else 1)
-  header = Header { page_size, page_count, first_free: no_page }
-  Pages { file, writer: none, header, staged: unfinished?.writes else Map() }
+  as_committed(file, Header { page_size, page_count, first_free: no_page }, unfinished)
 }
 
 // Finds the size that makes the page after a lost header sound.
@@ -94,52 +91,48 @@ fn guess_page_size(file: io.File) -> PageSize {
   fail Damaged { problem: "the header and page 1 are both lost" }
 }
 
-fn open_shared(folder: Path) -> io.File {
-  file = io.open("{folder}/pages") catch io.Error { reason: :missing, .. } {
-    refuse_lone_journal(folder)
+fn open_file(folder: Path, open: fn(Path) -> io.File fails io.Error) -> io.File {
+  open("{folder}/pages") catch io.Error { reason: :missing, .. } {
+    recovery.refuse_lone_journal(folder)
     fail OpenError.no_index
   }
+}
 
+fn open_shared(folder: Path) -> io.File {
+  file = open_file(folder, path => io.open(path))
   locks.lock_to_read(folder, file)
   file
 }
 
 // The pages as they'll be once the unfinished commit, if there is one, is in the file.
-fn as_committed(take file: io.File, take unfinished: journal.Change?) -> Pages {
+fn as_committed(take file: io.File, header: Header, take unfinished: journal.Change?) -> Pages {
+  Pages { file, writer: none, header, staged: unfinished?.writes else Map() }
+}
+
+// Fails with Damaged unless those pages are all sound.
+fn checked_pages(take file: io.File, take unfinished: journal.Change?) -> Pages {
   header = if unfinished is some(change) {
     headers.in_journal(change)
   } else {
     headers.in_file_of_right_size(file)
   }
 
-  Pages {
-    last_commit: last_commit_in(header),
-    file,
-    writer: none,
-    header,
-    staged: unfinished?.writes else Map(),
-  }
+  pages = as_committed(file, header, unfinished)
+  pages.check()
+  pages
 }
 
 fn last_commit_in(header: Header) -> LastCommit {
   LastCommit { file_size: header.file_size(), fingerprint: header.fingerprint }
 }
 
-// Only the first commit's journal comes before the file. The file is looked for last, since other
-// commands may have made it, and begun a later commit, since the caller found it missing.
-fn refuse_lone_journal(folder: Path) {
-  opened = io.Folder.open_to_read(folder) catch io.Error { reason: :missing, .. } { return }
-  change = journal.unfinished(opened) else return
-  if change.old_size > 0 and not io.exists("{folder}/pages") {
-    fail Damaged { problem: "there's a journal, but its pages are missing" }
-  }
-}
-
 // Checks the pages, and then finishes a commit that the last writer left.
 fn recover(take writer: Writer, take file: io.File) -> Pages {
   // A journal is only written to a file that it has been found to belong to.
   claim before journal.commit(_, _, written) {
-    last is_written_for(tested, _) returned true and identical(tested, written)
+    last recovery.is_written_for(tested, _, size) returned true
+      and size is :has_to_fit
+      and identical(tested, written)
   }
 
   claim before journal.commit { has_file_to_itself() and is_still_its_own() }
@@ -152,9 +145,11 @@ fn recover(take writer: Writer, take file: io.File) -> Pages {
   }
 
   writer.lock_to_recover(file)
-  unfinished = unfinished_commit(writer.folder, file)
-  var pages = as_committed(file, unfinished)
-  pages.check()
+  unfinished = unfinished_commit(writer.folder, file, :has_to_fit)
+  var pages = checked_pages(file, unfinished)
+
+  // The journal's pages were only staged for that check. They go into the file now, and if they
+  // stayed staged, they'd also become part of this writer's first commit.
   pages.staged = Map()
 
   if unfinished is some(change) {
@@ -168,48 +163,8 @@ fn recover(take writer: Writer, take file: io.File) -> Pages {
 
   saved_file(pages.file).unlock()
   pages.writer = writer
+  pages.last_commit = last_commit_in(pages.header)
   pages
-}
-
-fn unfinished_commit(folder: io.Folder, file: io.File) -> journal.Change? {
-  change = try journal.unfinished(folder)
-  if not is_written_for(change, file) { fail foreign_journal() }
-  change
-}
-
-// A file may have the wrong size, so long as there are fingerprints to tell that it's the
-// journal's.
-fn commit_to_salvage(folder: Path, file: io.File) -> journal.Change? {
-  change = try journal.unfinished(io.Folder.open_to_read(folder))
-  can_tell = change.old_size > 0 and headers.in_journal(change).fingerprint is not none
-  fits = if can_tell { has_fingerprint_of(change, file) } else { is_written_for(change, file) }
-  if not fits { fail foreign_journal() }
-  change
-}
-
-fn foreign_journal() -> Damaged {
-  Damaged { problem: "the journal was written for other pages than these" }
-}
-
-// True if the file is as it was just before this commit, or has some or all of the commit in it.
-fn is_written_for(change: journal.Change, file: io.File) -> Bool {
-  goal = headers.in_journal(change)
-  change.old_size <= file.size() <= goal.file_size() and has_fingerprint_of(change, file)
-}
-
-fn has_fingerprint_of(change: journal.Change, file: io.File) -> Bool {
-  goal = headers.in_journal(change)
-  found: Header? = headers.in_file(file) catch Damaged(_) { none }
-  if found is some(header) {
-    is_from_before = change.old_size > 0 and header.fingerprint == goal.previous
-    if not is_from_before and header.fingerprint != goal.fingerprint { return false }
-    if header.fingerprint is not none { return true }
-  }
-
-  // The header was torn by the crash, or has no fingerprint, so the other pages have to tell.
-  goal.fingerprint is none
-    or goal.fingerprint
-      == fingerprints.of_all_pages(file, change.writes, goal.page_size, goal.page_count)
 }
 
 // Fails with Overtaken unless the index is where this writer found it, and as this writer left it.
