@@ -25,7 +25,7 @@ pub fn create(folder: Path, rules_file: Path, page_size: PageSize) -> Text {
 }
 
 // Pages that are overwritten while a writer reads them can look damaged, though the index is sound.
-fn with_writer<E>(folder: Path, work: fn(edit Index) -> Text fails E | Damaged) -> Text {
+fn with_writer<T: Owned, E>(folder: Path, work: fn(edit Index) -> T fails E | Damaged) -> T {
   var opened = index.open_to_write(folder)
   work(edit opened) catch Damaged(damage) {
     opened.refuse_if_overtaken()
@@ -38,8 +38,9 @@ pub fn change<E>(folder: Path, make: fn(edit Index) fails E | Damaged) -> Text {
   with_writer(folder, (edit opened) => {
     make(edit opened)
     opened.commit()
-    ""
   })
+
+  ""
 }
 
 pub data UnreadableLine { line_number: Int, problem: lines.BadEntry }
@@ -240,31 +241,38 @@ pub fn run_repair(
   if sheet_file is not none and rules_file is none { fail SheetWithoutRules {} }
   table = rules_file.map(file => read_rules(file))
   edited = sheet_file.map(file => read_sheet(file))
-  with_writer(folder, (edit opened) => {
-    if table is some(new_table) {
-      // The decisions go in the commit that begins the repair, so they're dropped if it can't
-      // begin.
-      if edited is some(given) {
-        decisions.make(edit opened, given.decisions, Rules(new_table))
-      }
-
-      has_begun = opened.begin_repair(new_table) catch EqualNames(stop) {
-        fail NeedsDecision { output: list_groups(stop.groups), group_count: stop.groups.size }
-      }
-
-      if has_begun { commit_step(edit opened) }
-    }
-
-    counts = count_decisions(edited)
-    var progress = opened.progress() else return "{counts}there's nothing to repair\n", steps = 0
-    while progress.phase is not :finished and max_steps != steps {
-      progress = opened.repair_step(step_size)
-      commit_step(edit opened)
-      steps += 1
-    }
-
-    counts + describe(progress)
+  progress = with_writer(folder, (edit opened) => {
+    if table is some(new_table) { begin_repair(edit opened, new_table, edited) }
+    take_steps(edit opened, step_size, max_steps)
   })
+
+  state = progress.map(reached => describe(reached)) else "there's nothing to repair\n"
+  count_decisions(edited) + state
+}
+
+// The decisions go in the commit that begins the repair, so they're dropped if it can't begin.
+fn begin_repair(edit opened: Index, new_table: Table, edited: read Sheet?) {
+  if edited is some(given) {
+    decisions.make(edit opened, given.decisions, Rules(new_table))
+  }
+
+  has_begun = opened.begin_repair(new_table) catch EqualNames(stop) {
+    fail NeedsDecision { output: list_groups(stop.groups), group_count: stop.groups.size }
+  }
+
+  if has_begun { commit_step(edit opened) }
+}
+
+// Returns how far the repair has come, or none if there's no repair to take further.
+fn take_steps(edit opened: Index, step_size: StepSize, max_steps: Size?) -> Progress? {
+  var progress = try opened.progress(), steps = 0
+  while progress.phase is not :finished and max_steps != steps {
+    progress = opened.repair_step(step_size)
+    commit_step(edit opened)
+    steps += 1
+  }
+
+  progress
 }
 
 // A step is safe in the journal, but it wasn't the repair's last.
