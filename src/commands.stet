@@ -3,13 +3,14 @@
 import io
 import json
 import ./collation { Rules }
-import ./damage { Damaged, Skipped }
+import ./damage { Damaged }
 import ./decisions
 import ./index { Index, Refusal, RefusedLine }
 import ./journal
 import ./lines
 import ./nodes { Entry }
 import ./pages/page { PageSize }
+import ./reader
 import ./repair { EqualNames, Progress, StepSize }
 import ./salvage
 import ./sheet { Sheet }
@@ -99,16 +100,10 @@ pub fn get(folder: Path, name: Str, is_salvage: Bool) -> Text {
   claim before salvage.open { is_salvage }
   claim never uses files except [files.read, io.lock, io.File.lock]
 
-  found = if is_salvage {
-    var skipped = Skipped(), opened = salvage.open(folder, edit skipped)
-    opened.find(name)
-  } else {
-    var opened = index.open_to_read(folder)
-    opened.find(name)
-  }
-
+  var opened = reader.open(folder, is_salvage)
+  found = opened.find(name) else fail Refusal.not_found(name)
   var output = ""
-  lines.add_line(edit output, found else fail Refusal.not_found(name))
+  lines.add_line(edit output, found)
   output
 }
 
@@ -120,18 +115,8 @@ pub fn list(folder: Path, is_salvage: Bool) -> Text {
   claim never uses files except [files.read, io.lock, io.File.lock]
 
   var output = ""
-  if not is_salvage {
-    index.open_to_read(folder).each_entry(entry => lines.add_line(edit output, entry))
-    return output
-  }
-
-  var skipped = Skipped()
-  opened = salvage.open(folder, edit skipped) catch Damaged(damage) {
-    fail Incomplete { output, damage }
-  }
-
-  for entry in opened.entries(edit skipped) { lines.add_line(edit output, entry) }
-  if skipped.first is some(damage) { fail Incomplete { output, damage } }
+  skipped = reader.open(folder, is_salvage).each_entry(entry => lines.add_line(edit output, entry))
+  if skipped is some(damage) { fail Incomplete { output, damage } }
   output
 }
 
@@ -139,10 +124,7 @@ pub fn rules(folder: Path, is_salvage: Bool) -> Text {
   claim before salvage.open { is_salvage }
   claim never uses files except [files.read, io.lock, io.File.lock]
 
-  if not is_salvage { return index.open_to_read(folder).rules().table.to_text() }
-  var skipped = Skipped()
-  opened = salvage.open(folder, edit skipped)
-  (opened.rules else fail Damaged { problem: "the rules in force are lost" }).table.to_text()
+  reader.open(folder, is_salvage).rules().table.to_text()
 }
 
 pub fn check(folder: Path) -> Text {

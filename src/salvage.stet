@@ -1,18 +1,20 @@
 // Reads what's left of a damaged index. Its pages may be from different commits, so nothing here
 // relies on the trees being in order, or on an entry being in only one place.
 import ./collation { Key, Rules }
-import ./damage { Skipped }
+import ./damage { Damaged, Skipped }
 import ./index { Catalog }
 import ./nodes { Entry, Store }
 import ./pages
 import ./pages/page { PageId }
 import ./tree { Head }
 
-// `rules` are those in force, or none if every copy of them is lost.
-pub type Salvage { store: Store, catalog: Catalog, pub readonly rules: Rules? }
+// `rules` are those in force, or none if every copy of them is lost. `skipped` has the damage that
+// opening went past.
+pub type Salvage { store: Store, catalog: Catalog, pub readonly rules: Rules?, skipped: Skipped }
 
 // Fails with Damaged if the catalog is lost, since nothing else leads to the trees.
-pub fn open(folder: Path, edit skipped: Skipped) -> Salvage {
+pub fn open(folder: Path) -> Salvage {
+  var skipped = Skipped()
   store = Store(pages.open_to_salvage(folder, edit skipped))
   catalog = index.load_catalog(store)
   var rules: Rules? = none
@@ -21,7 +23,7 @@ pub fn open(folder: Path, edit skipped: Skipped) -> Salvage {
     if rules is none and trees_in_force(catalog).has(head) { rules = opened.rules }
   }
 
-  Salvage { store, catalog, rules }
+  Salvage { store, catalog, rules, skipped }
 }
 
 fn all_trees(catalog: Catalog) -> List<Head> {
@@ -48,9 +50,10 @@ fn Salvage.walk(self, edit skipped: Skipped, visit: fn(take Entry)) {
   }
 }
 
+// Visits the entries in order, and returns the first damage that was skipped, here or in opening.
 // Without the rules, lifted entries can't be put in their places, and come last.
-pub fn Salvage.entries(self, edit skipped: Skipped) -> List<Entry> {
-  var entries = List<Entry>(), names = Set<Text>()
+pub fn Salvage.each_entry(self, visit: fn(take Entry)) -> Damaged? {
+  var entries = List<Entry>(), names = Set<Text>(), skipped = copy @skipped
   @walk(edit skipped, (take entry) => {
     if names.has(entry.name) { return }
     names.add(entry.name)
@@ -58,7 +61,8 @@ pub fn Salvage.entries(self, edit skipped: Skipped) -> List<Entry> {
   })
 
   if @rules is some(rules) { entries.sort_by(entry => rules.key(entry.name)) }
-  entries
+  for entry in take entries { visit(entry) }
+  skipped.first
 }
 
 // Returns the entry whose name counts as equal to this one. Fails with Damaged if it isn't found,
