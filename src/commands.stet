@@ -18,6 +18,13 @@ import ./survey { Survey }
 import ./update
 import ./weights { Table }
 
+// The command fails, but has something to print first.
+pub data FailedWithOutput { output: Text, problem: Problem }
+
+pub type Problem =
+  | equal_names(group_count: Int)  // They need a decision.
+  | incomplete(Damaged)            // Salvage went past this damage, and maybe more.
+
 fn read_rules(file: Path) -> Table { weights.parse(io.read(file)) }
 
 pub fn create(folder: Path, rules_file: Path, page_size: PageSize) -> Text {
@@ -107,16 +114,16 @@ pub fn get(folder: Path, name: Str, is_salvage: Bool) -> Text {
   output
 }
 
-// Salvage went past this damage, and maybe more. The output has the entries that it found.
-pub data Incomplete { output: Text, damage: Damaged }
-
 pub fn list(folder: Path, is_salvage: Bool) -> Text {
   claim before salvage.open { is_salvage }
   claim never uses files except [files.read, io.lock, io.File.lock]
 
   var output = ""
   skipped = reader.open(folder, is_salvage).each_entry(entry => lines.add_line(edit output, entry))
-  if skipped is some(damage) { fail Incomplete { output, damage } }
+  if skipped is some(damage) {
+    fail FailedWithOutput { output, problem: :incomplete(damage) }
+  }
+
   output
 }
 
@@ -133,8 +140,10 @@ pub fn check(folder: Path) -> Text {
   "the index is sound, and has {count_entries(opened.size())}\n"
 }
 
-// Some names would count as equal. The output lists them.
-pub data NeedsDecision { output: Text, group_count: Int }
+// The output lists the groups of names that would count as equal.
+fn needs_decision(take output: Text, group_count: Int) -> FailedWithOutput {
+  FailedWithOutput { output, problem: :equal_names(group_count) }
+}
 
 fn list_groups(groups: [List<Text>]) -> Text {
   groups.map(names => "equal {names.map(name => json.quote(name)).join(" ")}\n").join("")
@@ -147,7 +156,7 @@ pub fn equals(folder: Path, rules_file: Path) -> Text {
   var opened = index.open_to_read(folder)
   groups = opened.equal_entries(new_rules)
   if groups.is_empty() { return "" }
-  fail NeedsDecision { output: sheet.write(groups), group_count: groups.size }
+  fail needs_decision(sheet.write(groups), groups.size)
 }
 
 pub data MalformedLine { line_number: Int, problem: sheet.Malformed }
@@ -195,7 +204,7 @@ pub fn preview(folder: Path, rules_file: Path, sheet_file: Path?) -> Text {
   output.add("{moves.size.with_commas()} of {count_entries(survey.size())} would move\n")
   groups = survey.equal_names()
   if groups.is_empty() { return count_decisions(edited) + output }
-  fail NeedsDecision { output: output + list_groups(groups), group_count: groups.size }
+  fail needs_decision(output + list_groups(groups), groups.size)
 }
 
 pub data SheetWithoutRules {}
@@ -239,7 +248,7 @@ fn begin_repair(edit opened: Index, new_table: Table, edited: read Sheet?) {
   }
 
   has_begun = opened.begin_repair(new_table) catch EqualNames(stop) {
-    fail NeedsDecision { output: list_groups(stop.groups), group_count: stop.groups.size }
+    fail needs_decision(list_groups(stop.groups), stop.groups.size)
   }
 
   if has_begun { commit_step(edit opened) }

@@ -167,7 +167,11 @@ fn Layout.add_node(edit self, store: Store, id: PageId, way_here: [PageId]) {
 
 // Returns what's printed, and whether it's said to be complete.
 fn salvaged() -> (Text, Bool) {
-  output = list("ix", true) catch Incomplete(partly) { return (partly.output, false) }
+  output = list("ix", true) catch FailedWithOutput(partly) {
+    expect partly.problem is :incomplete(_)
+    return (partly.output, false)
+  }
+
   (output, true)
 }
 

@@ -188,20 +188,17 @@ fn print_output(output: Str) -> u8 {
   0
 }
 
-fn ask_for_decision(stop: commands.NeedsDecision) -> u8 {
-  exit_code = print_output(stop.output)
+fn print_and_report(failed: commands.FailedWithOutput) -> u8 {
+  exit_code = print_output(failed.output)
   if exit_code != 0 { return exit_code }
-  groups = stop.group_count.with_noun("group", "groups")
-  report(
-    needs_decision,
-    "{groups} of names would count as equal: rename or delete all but one in each, or use other rules",
-  )
-}
-
-fn print_incomplete(salvaged: commands.Incomplete) -> u8 {
-  exit_code = print_output(salvaged.output)
-  if exit_code != 0 { return exit_code }
-  report(damaged, "{salvaged.damage}, so the list may be incomplete")
+  match failed.problem {
+    :equal_names(group_count) => {
+      groups = group_count.with_noun("group", "groups")
+      advice = "rename or delete all but one in each, or use other rules"
+      report(needs_decision, "{groups} of names would count as equal: {advice}")
+    }
+    :incomplete(damage) => report(damaged, "{damage}, so the list may be incomplete")
+  }
 }
 
 fn ask_to_finish(stop: commands.RepairStopped, command: Command) -> u8 {
@@ -239,7 +236,7 @@ fn main() -> u8 {
       }
       index.RefusedLine(bad) => report(refused, "line {bad.line_number}: {explain(bad.refusal)}")
       commands.SheetWithoutRules(_) => report(could_not_run, "--decisions needs RULES")
-      commands.NeedsDecision(stop) => ask_for_decision(stop)
+      commands.FailedWithOutput(failed) => print_and_report(failed)
       weights.BadLine(bad) => {
         report(could_not_run, "line {bad.line_number} of the rules: {bad.mistake.message}")
       }
@@ -248,7 +245,6 @@ fn main() -> u8 {
         report(could_not_run, "{failed.cause}, but the change is safe in the journal")
       }
       commands.RepairStopped(failed) => ask_to_finish(failed, options.command)
-      commands.Incomplete(salvaged) => print_incomplete(salvaged)
       Damaged(damage) => report(damaged, "{damage}")
     }
   }
