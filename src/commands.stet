@@ -1,11 +1,13 @@
 // What each command does. They return their output, so that the index is closed before it's
-// printed, and a slow reader of that output holds up nobody else.
+// printed, and a slow reader of that output holds up nobody else. Input may come slowly too, so
+// they read all of it before they open the index.
 import io
 import json
 import ./collation { Rules }
 import ./damage { Damaged }
 import ./decisions
-import ./index { Index, Refusal, RefusedLine }
+import ./index { Index, Refusal }
+import ./input { bad_line, read_entries, read_sheet }
 import ./journal
 import ./lines
 import ./nodes { Entry }
@@ -51,27 +53,12 @@ pub fn change<E>(folder: Path, make: fn(edit Index) fails E | Damaged) -> Text {
   ""
 }
 
-pub data UnreadableLine { line_number: Int, problem: lines.BadEntry }
-
-// The input may come slowly, so it's all read before other writers are kept out.
-fn read_entries(file: Path?) -> List<Entry> {
-  var entries = List<Entry>()
-  io.reader_or_stdin(file).each_line(line => {
-    line_number = entries.size + 1
-    entries.push(lines.parse_line(line) catch problem {
-      fail UnreadableLine { line_number, problem }
-    })
-  })
-
-  entries
-}
-
 pub fn load(folder: Path, file: Path?) -> Text {
   entries = read_entries(file)
   _ = change(
     folder,
     (edit opened) => for at, entry in entries {
-      opened.add(entry) catch Refusal(refusal) { fail RefusedLine { line_number: at + 1, refusal } }
+      opened.add(entry) catch Refusal(refusal) { fail bad_line(at, :refused(refusal)) }
     },
   )
 
@@ -157,18 +144,6 @@ pub fn equals(folder: Path, rules_file: Path) -> Text {
   groups = opened.equal_entries(new_rules)
   if groups.is_empty() { return "" }
   fail needs_decision(sheet.write(groups), groups.size)
-}
-
-pub data MalformedLine { line_number: Int, problem: sheet.Malformed }
-
-fn read_sheet(file: Path) -> Sheet {
-  var edited = Sheet()
-  io.reader(file).each_line(line => {
-    line_number = edited.decisions.size + 1
-    edited.add_line(line) catch problem { fail MalformedLine { line_number, problem } }
-  })
-
-  edited
 }
 
 fn count_decisions(edited: read Sheet?) -> Text {

@@ -1,6 +1,7 @@
 // Checks a sheet against an index, and then deletes and renames what it says to.
 import ./collation { Rules }
-import ./index { Index, Refusal, RefusedLine }
+import ./index { Index, Refusal }
+import ./input { bad_line }
 import ./nodes { Entry }
 import ./sheet { Decision }
 import ./survey
@@ -53,17 +54,16 @@ spec fn has_been_added(line: Decision) -> Bool {
   any Index.add(_, added) returned _ { is_renamed_to(line, added) }
 }
 
-fn refused(at: Int, take refusal: Refusal) -> RefusedLine {
-  RefusedLine { line_number: at + 1, refusal }
-}
-
 fn refuse_out_of_date(edit opened: Index, decisions: [Decision], groups: [List<Text>]) {
   grouped = Set.of(groups.flat_map(group => copy group))
   for at, decision in decisions {
     name = decision.entry.name
-    stored = opened.entry_named(name) catch Refusal(refusal) { fail refused(at, refusal) }
-    if stored != decision.entry { fail refused(at, :other_value(name)) }
-    if not grouped.has(name) { fail refused(at, :in_no_group(name)) }
+    stored = opened.entry_named(name) catch Refusal(refusal) {
+      fail bad_line(at, :refused(refusal))
+    }
+
+    if stored != decision.entry { fail bad_line(at, :conflict(:other_value(name))) }
+    if not grouped.has(name) { fail bad_line(at, :conflict(:in_no_group(name))) }
   }
 }
 
@@ -81,7 +81,7 @@ fn refuse_emptied_group(decisions: [Decision], groups: [List<Text>]) {
   emptied = groups.filter(group => group.all(name => deleted.has(name)))
   lost = Set.of(emptied.flat_map(group => copy group))
   if decisions.find_where(decision => lost.has(decision.entry.name)) is some(at) {
-    fail refused(at, :empties_group(decisions[at].entry.name))
+    fail bad_line(at, :conflict(:empties_group(decisions[at].entry.name)))
   }
 }
 
@@ -101,12 +101,13 @@ fn refuse_taken_name(edit opened: Index, decisions: [Decision]) {
   by_key = renames.group_by(rename => opened.rules().key(rename.new_name))
   for rename in renames {
     if opened.find(rename.new_name) is some(holder) and not given_up.has(holder.name) {
-      fail refused(rename.at, :taken(rename.new_name, holder.name))
+      fail bad_line(rename.at, :refused(:taken(rename.new_name, holder.name)))
     }
 
     alike = by_key.get(opened.rules().key(rename.new_name)) else panic("each rename was grouped")
     if alike.first_where(other => other.at != rename.at) is some(rival) {
-      fail refused(rename.at, :given_twice(rename.new_name, decisions[rival.at].entry.name))
+      also_to = decisions[rival.at].entry.name
+      fail bad_line(rename.at, :conflict(:given_twice(rename.new_name, also_to)))
     }
   }
 }

@@ -54,12 +54,14 @@ fn first_fault(decisions: [Decision], entries: [Entry]) -> (Fault, Int)? {
   none
 }
 
-fn fault_of(refusal: Refusal) -> Fault {
-  match refusal {
-    :not_found(_) | :spelled_otherwise(_, _) | :other_value(_) | :in_no_group(_) => :out_of_date
-    :empties_group(_) => :empties_group
-    :taken(_, _) | :given_twice(_, _) => :name_taken
-    :repair_unfinished => panic("no repair was begun")
+fn fault_of(found: input.Fault) -> Fault {
+  match found {
+    :refused(:not_found(_) | :spelled_otherwise(_, _)) => :out_of_date
+    :conflict(:other_value(_) | :in_no_group(_)) => :out_of_date
+    :conflict(:empties_group(_)) => :empties_group
+    :refused(:taken(_, _)) | :conflict(:given_twice(_, _)) => :name_taken
+    :refused(:repair_unfinished) => panic("no repair was begun")
+    :malformed(_) => panic("no line was parsed")
   }
 }
 
@@ -98,8 +100,8 @@ test "a sheet is refused at its first fault, or else does just what its lines sa
     for entry in entries { opened.add(entry) }
     decisions = random_sheet(edit rng, entries)
     var fault: (Fault, Int)? = none
-    make(edit opened, decisions, Rules(new_table)) catch RefusedLine(bad) {
-      fault = (fault_of(bad.refusal), bad.line_number)
+    make(edit opened, decisions, Rules(new_table)) catch input.BadLine(bad) {
+      fault = (fault_of(bad.fault), bad.line_number)
     }
 
     expect fault == first_fault(decisions, entries)

@@ -26,12 +26,6 @@ pub type Refusal =
   | spelled_otherwise(name: Text, stored: Text)
   | taken(name: Text, by: Text)
   | repair_unfinished
-  | other_value(name: Text)
-  | in_no_group(name: Text)
-  | empties_group(name: Text)
-  | given_twice(new_name: Text, also_to: Text)
-
-pub data RefusedLine { line_number: Int, refusal: Refusal }
 
 pub fn create(folder: Path, take table: Table, page_size: PageSize) -> Index {
   var store = Store(pages.create(folder, page_size))

@@ -1,25 +1,31 @@
 // Entries as lines of text: a name, a tab and a value.
 import ./nodes { Entry }
 
-pub table BadEntry | message: Str {
-  not_utf8         | "a name or a value has to be UTF-8"
-  empty_name       | "a name can't be empty"
-  break_in_name    | "a name can't have a tab or a line break"
-  break_in_value   | "a value can't have a line break"
-}
+// Why some text isn't a name, an entry or a line of a sheet.
+pub data Malformed { message: Text }
 
 const line_breaks = ascii_set("\r\n")
 
+fn as_text(raw: [u8]) -> Str {
+  raw.utf8() else fail Malformed { message: "a name or a value has to be UTF-8" }
+}
+
 pub fn parse_name(raw: [u8]) -> Text {
-  name = raw.utf8() else fail BadEntry.not_utf8
-  if name.is_empty() { fail BadEntry.empty_name }
-  if name.has('\t') or raw.find_in(line_breaks) is not none { fail BadEntry.break_in_name }
+  name = as_text(raw)
+  if name.is_empty() { fail Malformed { message: "a name can't be empty" } }
+  if name.has('\t') or raw.find_in(line_breaks) is not none {
+    fail Malformed { message: "a name can't have a tab or a line break" }
+  }
+
   name
 }
 
 pub fn parse_entry(raw_name: [u8], raw_value: [u8]) -> Entry {
-  value = raw_value.utf8() else fail BadEntry.not_utf8
-  if raw_value.find_in(line_breaks) is not none { fail BadEntry.break_in_value }
+  value = as_text(raw_value)
+  if raw_value.find_in(line_breaks) is not none {
+    fail Malformed { message: "a value can't have a line break" }
+  }
+
   Entry { name: parse_name(raw_name), value }
 }
 

@@ -8,6 +8,7 @@ import system
 import ./commands
 import ./damage { Damaged }
 import ./index { Refusal }
+import ./input
 import ./journal
 import ./lines
 import ./nodes { Entry }
@@ -16,6 +17,7 @@ import ./pages/locks
 import ./pages/page { PageSize }
 import ./repair { StepSize }
 import ./salvage
+import ./sheet { Conflict }
 import ./tree
 import ./weights
 
@@ -167,6 +169,11 @@ fn explain(refusal: Refusal) -> Text {
     :repair_unfinished => "a repair is unfinished: run `repair` with no rules to finish it"
     :taken(name, by) if name == by => "an entry is already named {json.quote(name)}"
     :taken(name, by) => "{json.quote(name)} counts as equal to {json.quote(by)}, which is taken"
+  }
+}
+
+fn explain_conflict(conflict: Conflict) -> Text {
+  match conflict {
     :other_value(name) => "{json.quote(name)} has another value than the sheet says"
     :in_no_group(name) => "no other name would count as equal to {json.quote(name)}"
     :empties_group(name) => "{json.quote(name)} and all the others in its group would be deleted"
@@ -178,6 +185,16 @@ fn explain(refusal: Refusal) -> Text {
 
 fn report(exit_code: u8, message: Str) -> u8 {
   io.report(exit_code, "recollate: {system.unquoted_line(message)}")
+}
+
+fn report_line(bad: input.BadLine) -> u8 {
+  (exit_code, reason) = match bad.fault {
+    :malformed(problem) => (could_not_run, copy problem.message)
+    :refused(refusal) => (refused, explain(refusal))
+    :conflict(conflict) => (refused, explain_conflict(conflict))
+  }
+
+  report(exit_code, "line {bad.line_number}: {reason}")
 }
 
 fn print_output(output: Str) -> u8 {
@@ -227,14 +244,8 @@ fn main() -> u8 {
       }
       StdinWithoutDash(_) =>
         report(could_not_run, "--stdin only reads a NAME, which has to be given as -")
-      lines.BadEntry(bad) => report(could_not_run, bad.message)
-      commands.UnreadableLine(bad) => {
-        report(could_not_run, "line {bad.line_number}: {bad.problem.message}")
-      }
-      commands.MalformedLine(bad) => {
-        report(could_not_run, "line {bad.line_number}: {bad.problem.message}")
-      }
-      index.RefusedLine(bad) => report(refused, "line {bad.line_number}: {explain(bad.refusal)}")
+      lines.Malformed(problem) => report(could_not_run, problem.message)
+      input.BadLine(bad) => report_line(bad)
       commands.SheetWithoutRules(_) => report(could_not_run, "--decisions needs RULES")
       commands.FailedWithOutput(failed) => print_and_report(failed)
       weights.BadLine(bad) => {

@@ -1,13 +1,20 @@
 // The sheet on which a person decides equal names. Each line has five fields, with tabs between:
 //
 //     GROUP  ACTION  NAME  NEW  VALUE
-import ./lines
+import ./lines { Malformed }
 import ./nodes { Entry }
 
 pub type Action = keep | delete | rename(new_name: Text)
 
 // `entry` is the entry as the person saw it.
 pub data Decision { action: Action, entry: Entry }
+
+// Why a line doesn't fit the index, or the rest of its sheet.
+pub type Conflict =
+  | other_value(name: Text)
+  | in_no_group(name: Text)
+  | empties_group(name: Text)
+  | given_twice(new_name: Text, also_to: Text)
 
 // It has a decision for each line, in order.
 pub type Sheet { pub readonly decisions: List<Decision> = [], names: Set<Text> = Set() }
@@ -22,12 +29,10 @@ pub fn write(groups: [List<Entry>]) -> Text {
   text
 }
 
-pub data Malformed { message: Text }
-
 pub fn Sheet.new() -> Sheet { Sheet {} }
 
 pub fn Sheet.add_line(edit self, line: [u8]) {
-  decision = parse_line(line) catch lines.BadEntry(bad) { fail Malformed { message: bad.message } }
+  decision = parse_line(line)
   if @names.has(decision.entry.name) {
     fail Malformed { message: "an earlier line has the same NAME" }
   }

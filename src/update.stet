@@ -1,5 +1,6 @@
 // Brings an index up to date from lines of new names and changed values.
-import ./index { Index, Refusal, RefusedLine }
+import ./index { Index, Refusal }
+import ./input { bad_line }
 import ./nodes { Entry }
 import ./tree
 
@@ -34,7 +35,7 @@ pub fn make(edit opened: Index, lines: [Entry]) -> Counts {
   for name, value in final_values(lines) {
     outcome = opened.put(Entry { name, value }) catch Refusal(refusal) {
       at = lines.find_where(line => line.name == name) else panic("each name is from a line")
-      fail RefusedLine { line_number: at + 1, refusal }
+      fail bad_line(at, :refused(refusal))
     }
 
     match outcome {

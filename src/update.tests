@@ -1,6 +1,7 @@
 // Tries generated updates on an index, beside a slow model that takes one line at a time.
 import random
 import system { FakeDisk }
+import ./input { BadLine }
 import ./samples { SampleTable, model_key, random_names, table_of }
 import ./weights { Table }
 
@@ -11,7 +12,7 @@ fn model_update(take entries: List<Entry>, lines: [Entry], table: Table) -> List
     key = model_key(table, line.name)
     if edit entries.first_where(entry => model_key(table, entry.name) == key) is some(holder) {
       if holder.name != line.name {
-        fail RefusedLine { line_number: at + 1, refusal: :taken(line.name, holder.name) }
+        fail BadLine { line_number: at + 1, fault: :refused(:taken(line.name, holder.name)) }
       }
 
       holder.value = line.value
@@ -56,8 +57,8 @@ test "an update is refused at its first fault, or else leaves nothing for a seco
     lines = random_lines(edit rng, names)
     var opened = index.open_to_write("index")
     expected = model_update(entries, lines, table) catch fault {
-      var refused: RefusedLine? = none
-      _ = make(edit opened, lines) catch RefusedLine(bad) { refused = bad }
+      var refused: BadLine? = none
+      _ = make(edit opened, lines) catch BadLine(bad) { refused = bad }
       expect refused == fault
       continue
     }
