@@ -2,8 +2,8 @@
 // it doesn't depend on the quick comparison that searches use.
 import ./collation { Key }
 import ./damage { Damaged }
-import ./nodes { Store }
 import ./pages/page { PageId }
+import ./store { Store }
 import ./tree { Tree }
 
 fn verify(is_sound: Bool, problem: Str) {

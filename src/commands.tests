@@ -1,10 +1,10 @@
 import random
 import system { FakeDisk }
 import tasks
-import ./nodes { Store }
 import ./pages
 import ./pages/locks { Overtaken }
 import ./pages/page { PageId }
+import ./store { Store }
 import ./tree
 
 with Fs, Disk, FileInfo, FileControl = FakeDisk.new()

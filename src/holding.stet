@@ -4,8 +4,9 @@
 import ./check
 import ./collation { Rules }
 import ./damage { Damaged }
-import ./nodes { Entry, Store }
+import ./nodes { Entry }
 import ./pages/page { PageId }
+import ./store { Store }
 import ./tree { Head, Tree }
 
 pub data Heads { by_old: Head, by_new: Head }

@@ -2,11 +2,12 @@
 import bytes { Bytes }
 import ./check
 import ./collation { Rules }
-import ./nodes { Entry, Store }
+import ./nodes { Entry }
 import ./pages
 import ./pages/page { PageId, PageSize }
 import ./records
 import ./repair { Progress, Repair, StepSize }
+import ./store { Store }
 import ./survey { Survey }
 import ./tree { Tree }
 import ./weights { Table }

@@ -1,10 +1,6 @@
-// The nodes of a B+ tree, and a cache that keeps them in records.
+// The nodes of a B+ tree, and when and where they're split and joined.
 import bytes { Bytes }
-import io
-import ./damage { Damaged, Skipped }
-import ./pages { Pages }
 import ./pages/page { PageId }
-import ./records
 
 pub data Entry { name: Text, value: Text }
 
@@ -104,109 +100,4 @@ pub fn Node.join(edit self, take divider: Text, take right: Node) -> Bool {
   }
 
   true
-}
-
-// A commit empties the cache once its pages come to more than this.
-const max_cached_bytes = 32 << 20
-
-pub type Store { pub file: Pages, cached: Map<PageId, Node> = Map(), changed: Set<PageId> = Set() }
-
-pub fn Store.new(take file: Pages) -> Store { Store { file } }
-
-pub fn Store.room(self) -> Size { records.room_in_page(@file) }
-
-fn load(file: Pages, id: PageId) -> Node {
-  node = records.load<Node>(file, id)
-  if node is :branch(branch)
-      and (branch.keys.is_empty() or branch.children.size != branch.keys.size + 1) {
-    fail Damaged { problem: "the branch at page {id} has the wrong number of children" }
-  }
-
-  node
-}
-
-fn Store.cache(edit self, id: PageId) {
-  if not @cached.has(id) { @cached[id] = load(@file, id) }
-}
-
-pub fn Store.with_node<T: Owned, E>(edit self, id: PageId, look: fn(Node) -> T fails E) -> T {
-  @cache(id)
-  look(@cached.get(id) else panic("the node was just cached"))
-}
-
-pub fn Store.node_to_change(edit self, id: PageId) -> edit Node fails Damaged | io.Error {
-  @cache(id)
-  @changed.add(id)
-  @cached.get(id) else panic("the node was just cached")
-}
-
-// For a walk over many nodes, which would fill the cache.
-pub fn Store.copy_of(self, id: PageId) -> Node {
-  if @cached.get(id) is some(node) { return node }
-  load(@file, id)
-}
-
-// What can be read of a leaf or a branch that may be damaged.
-pub data Remains { entries: List<Entry> = [], children: List<PageId> = [] }
-
-pub fn Store.remains_of(self, id: PageId, edit skipped: Skipped) -> Remains {
-  match take skipped.attempt(() => load(@file, id)) {
-    some(:leaf(entries)) => Remains { entries }
-    some(:branch(branch)) => Remains { children: branch.children }
-    none => {
-      // Sound pages that don't make up a node are from different commits, and would give nonsense.
-      var start = List<u8>()
-      is_whole = skipped.attempt(() => records.read_into(@file, id, edit start)) is not none
-      if is_whole { Remains {} } else { decode_start(start) else Remains {} }
-    }
-  }
-}
-
-// A saved node starts with a byte and its case's name (stet doc BYTES.binary).
-const case_size = 3
-
-// Reads the entries that end in these first bytes of a leaf, or a branch's children, which are
-// saved before its keys.
-fn decode_start(start: [u8]) -> Remains? {
-  case = try start.le16(1)
-  var reader = try bytes.In.of(start, case_size), at = 0
-  if case == bytes.number_of_name("branch") {
-    _ = try reader.names()
-    reader.moved(edit at)
-    return Remains { children: try bytes.try_decode_at<List<PageId>>(start, edit at) }
-  }
-
-  if case != bytes.number_of_name("leaf") { return none }
-  _ = try reader.records()
-  reader.moved(edit at)
-  var entries = List<Entry>()
-  while bytes.try_decode_at<Text>(start, edit at) is some(name) {
-    value = bytes.try_decode_at<Text>(start, edit at) else break
-    entries.push(Entry { name, value })
-  }
-
-  Remains { entries }
-}
-
-pub fn Store.add(edit self, take node: Node) -> PageId {
-  id = @file.allocate()
-  @cached[id] = node
-  @changed.add(id)
-  id
-}
-
-pub fn Store.remove(edit self, id: PageId) -> Node {
-  @cache(id)
-  records.remove(edit @file, id)
-  _ = @changed.swap_remove(id)
-  @cached.swap_remove(id) else panic("the node was just cached")
-}
-
-pub fn Store.commit(edit self) {
-  for id in replace(edit @changed, Set()) {
-    records.save(edit @file, id, @cached.get(id) else panic("a changed node stays cached"))
-  }
-
-  if @cached.size * @file.page_size() > max_cached_bytes { @cached = Map() }
-  @file.commit()
 }

@@ -1,10 +1,6 @@
-import system { FakeDisk }
+pub fn leaf_of(names: [Text]) -> Node { :leaf(names.map(name => Entry { name, value: "" })) }
 
-with Fs, Disk, FileInfo, FileControl = FakeDisk.new()
-
-fn leaf_of(names: [Text]) -> Node { :leaf(names.map(name => Entry { name, value: "" })) }
-
-fn branch_of(keys: [Text]) -> Node {
+pub fn branch_of(keys: [Text]) -> Node {
   :branch(Branch { keys, children: List.filled_by(keys.size + 1, index => PageId(index + 1)) })
 }
 
@@ -27,18 +23,4 @@ test "joining undoes a split, and neither half is empty" (
 test "a split divides the bytes, and not the count" {
   var left = leaf_of(["a".repeat(40), "b", "c", "d"])
   expect left.split(each(50, 200)) == ("b", leaf_of(["b", "c", "d"]))
-}
-
-test "a commit saves the nodes that were added and changed" {
-  var store = Store(pages.create("index", 64))
-  first = store.add(leaf_of(["a"]))
-  second = store.add(leaf_of(["b".repeat(200)]))
-  store.commit()
-  store.node_to_change(first) = branch_of(["c"])
-  expect store.remove(second) == leaf_of(["b".repeat(200)])
-  store.commit()
-
-  var reader = Store(pages.open_to_read("index"))
-  expect reader.with_node(first, node => node == branch_of(["c"]))
-  expect reader.file.free_pages().size == reader.file.count() - 2
 }

@@ -9,8 +9,8 @@ import ./check
 import ./collation { Key, Rules }
 import ./damage { Damaged }
 import ./holding { Holding }
-import ./nodes { Store }
 import ./pages/page { PageId }
+import ./store { Store }
 import ./survey
 import ./tree { Tree }
 

@@ -3,9 +3,11 @@
 import ./collation { Key, Rules }
 import ./damage { Damaged, Skipped }
 import ./index { Catalog }
-import ./nodes { Entry, Store }
+import ./nodes { Entry }
 import ./pages
 import ./pages/page { PageId }
+import ./remains
+import ./store { Store }
 import ./tree { Head }
 
 // `rules` are those in force, or none if every copy of them is lost. `skipped` has the damage that
@@ -44,9 +46,9 @@ fn Salvage.walk(self, edit skipped: Skipped, visit: fn(take Entry)) {
   while pending.pop() is some(id) {
     if seen.has(id) { continue }
     seen.add(id)
-    remains = @store.remains_of(id, edit skipped)
-    pending.append(remains.children.reversed())
-    for entry in take remains.entries { visit(entry) }
+    found = remains.of(@store, id, edit skipped)
+    pending.append(found.children.reversed())
+    for entry in take found.entries { visit(entry) }
   }
 }
 

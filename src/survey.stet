@@ -1,7 +1,7 @@
 // How a tree's names fare under other rules.
 import ./collation { Key, Rules }
-import ./nodes { Store }
 import ./plan
+import ./store { Store }
 import ./tree { Tree }
 
 // The names in their old order, and their keys under the new rules.

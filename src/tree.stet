@@ -2,9 +2,10 @@
 import json
 import ./collation { Key, Rules }
 import ./damage { Damaged }
-import ./nodes { Branch, Entry, Node, Store }
+import ./nodes { Branch, Entry, Node }
 import ./pages/page { PageId }
 import ./records
+import ./store { Store }
 import ./weights { Table }
 
 // All that has to be saved to open the tree again.
