@@ -17,6 +17,9 @@ const node_overhead = 20
 const entry_overhead = 4
 const key_overhead = 6
 
+// How many bytes of entries or keys fill a node, if a page has this much room for a record.
+fn capacity(room: Size) -> Int { room - node_overhead }
+
 fn entry_size(entry: Entry) -> Int { entry.name.size + entry.value.size + entry_overhead }
 fn key_size(key: Str) -> Int { key.size + key_overhead }
 
@@ -41,21 +44,23 @@ pub fn Node.should_split(self, room: Size) -> Bool {
     :branch(branch) => branch.keys.size >= 3
   }
 
-  usable = room - node_overhead
+  full = capacity(room)
   size = @content_size()
 
   // A long item fills a node alone, so the others wait until they'd fill half of one. If they were
   // cut off as they arrived, each could take a whole page.
-  can_split and size > usable and @item_sizes().all(item => size - item > usable / 2)
+  can_split and size > full and @item_sizes().all(item => size - item > full / 2)
 }
 
-pub fn Node.should_join(self, room: Size) -> Bool { @content_size() < (room - node_overhead) / 4 }
+pub fn Node.should_join(self, room: Size) -> Bool { @content_size() < capacity(room) / 4 }
+
+// An item is long if two like it can't share a node. It would pull the middle of the bytes away
+// from the middle of the short items, and leave their nodes emptier than a cut beside it does.
+fn is_long(item_size: Int, room: Size) -> Bool { item_size > capacity(room) / 2 }
 
 // How many items stay in a node that's split: those before a long one, or else half of the bytes.
 fn split_point(sizes: [Int], room: Size) -> Int {
-  if sizes.find_last_where(size => size > (room - node_overhead) / 2) is some(long) {
-    return max(long, 1)
-  }
+  if sizes.find_last_where(size => is_long(size, room)) is some(long) { return max(long, 1) }
 
   half = sizes.sum() / 2
   var at = 1, left_size = sizes[0]

@@ -140,6 +140,9 @@ fn Tree.split_if_full(self, edit store: Store, turn: Turn, id: PageId) -> Bool {
   if not is_full(edit store, id) { return false }
   room = store.room()
   (divider, right) = store.node_to_change(id).split(room)
+
+  // A name that fits in a page is copied whole, even if it's long for a node. That costs a page at
+  // most, so it isn't worth the search for a shorter key.
   key = if divider.size > room {
     store.with_node(id, left => @shortened(divider, left))
   } else {
@@ -153,11 +156,15 @@ fn Tree.split_if_full(self, edit store: Store, turn: Turn, id: PageId) -> Bool {
   true
 }
 
+// Any size would work, since a start that's too short is doubled. This one usually tells two names
+// apart at the first try, and is small beside even the smallest page.
+const first_start_size = 16
+
 // Returns a start of `divider` that would still divide the node on its left from the next, or else
-// all of it. This saves a second copy of a long name.
+// all of it. This saves a second copy of a name that's larger than a page.
 fn Tree.shortened(self, divider: Str, left: Node) -> Text {
   :leaf([.., last]) = left else return divider
-  var size = 16
+  var size = first_start_size
   while size < divider.size {
     start = divider.first_bytes(size)
     key = @rules.key(start)
