@@ -123,7 +123,7 @@ pub fn rules(folder: Path, is_salvage: Bool) -> Text {
 
 pub fn check(folder: Path) -> Text {
   opened = index.open_to_read(folder)
-  opened.check()
+  opened.check_structure()
   "the index is sound, and has {count_entries(opened.size())}\n"
 }
 

@@ -110,7 +110,7 @@ test "a sheet is refused at its first fault, or else does just what its lines sa
     }
 
     opened.commit()
-    opened.check()
+    opened.check_structure()
     var listed = List<Entry>()
     opened.each_entry(entry => listed.push(entry))
     expect listed == entries.sorted_by(entry => model_key(old_table, entry.name))

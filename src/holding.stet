@@ -1,12 +1,12 @@
 // Where lifted entries wait during a repair. Each is in two trees, one for the old rules and one
 // for the new, so that it can be searched for both before and after the index switches between
 // them.
-import ./check
 import ./collation { Rules }
 import ./damage { Damaged }
 import ./nodes { Entry }
 import ./pages/page { PageId }
 import ./store { Store }
+import ./structure
 import ./tree { Head, Tree }
 
 pub data Heads { by_old: Head, by_new: Head }
@@ -42,8 +42,8 @@ pub fn Holding.discard(self, edit store: Store) {
 }
 
 // Fails with Damaged unless both trees are sound and have the same entries. Returns their records.
-pub fn Holding.check(self, store: Store) -> List<PageId> {
-  records = check.check_tree(store, @by_old) + check.check_tree(store, @by_new)
+pub fn Holding.check_structure(self, store: Store) -> List<PageId> {
+  records = structure.check_tree(store, @by_old) + structure.check_tree(store, @by_new)
   if @by_old.entries(store).sorted_by(entry => entry.name[..])
       != @by_new.entries(store).sorted_by(entry => entry.name[..]) {
     fail Damaged { problem: "the two copies of the lifted entries differ" }

@@ -17,11 +17,11 @@ test "an entry is found by either set of rules until it's removed" {
   var store = Store(pages.create("index", 64)), holding = holding_of(edit store, "a b c d")
   expect holding.by_old.find(edit store, "A") == entry("a")
   expect holding.by_new.find(edit store, "-a") == entry("a")
-  check.check_pages(store, holding.check(store))
+  structure.account_for_pages(store, holding.check_structure(store))
 
   for name in "a b c d".words() { expect holding.remove(edit store, name) == entry(name) }
   holding.discard(edit store)
-  check.check_pages(store, [])
+  structure.account_for_pages(store, [])
 }
 
 test "equal names are never merged" {
@@ -32,7 +32,7 @@ test "equal names are never merged" {
 test "copies that differ are reported" {
   var store = Store(pages.create("index", 64)), holding = holding_of(edit store, "a b")
   _ = holding.by_old.remove(edit store, "a")
-  expect holding.check(store) fails Damaged {
+  expect holding.check_structure(store) fails Damaged {
     problem: "the two copies of the lifted entries differ",
   }
 }

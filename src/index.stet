@@ -1,6 +1,5 @@
 // An index of unique names and their values, kept in a folder. Changes last once they're committed.
 import bytes { Bytes }
-import ./check
 import ./collation { Rules }
 import ./nodes { Entry }
 import ./pages
@@ -8,6 +7,7 @@ import ./pages/page { PageId, PageSize }
 import ./records
 import ./repair { Progress, Repair, StepSize }
 import ./store { Store }
+import ./structure
 import ./survey { Survey }
 import ./tree { Tree }
 import ./weights { Table }
@@ -40,14 +40,14 @@ pub fn create(folder: Path, take table: Table, page_size: PageSize) -> Index {
 pub fn open_to_read(folder: Path) -> Index {
   // Nothing is read from pages that haven't been found to be sound, and from one commit.
   claim if succeeds {
-    last pages.Pages.check(checked) returned _ and identical(checked, result.store.file)
+    last pages.Pages.verify_checksums(checked) returned _ and identical(checked, result.store.file)
   }
 
   read_catalog(Store(pages.open_to_read(folder)))
 }
 
 pub fn open_to_write(folder: Path) -> Index {
-  claim if succeeds { pages.Pages.check returned _ }
+  claim if succeeds { pages.Pages.verify_checksums returned _ }
 
   read_catalog(Store(pages.open_to_write(folder)))
 }
@@ -220,9 +220,10 @@ pub fn Index.repair_step(edit self, size: StepSize) -> Progress {
 
 pub fn Index.size(self) -> Size { @main.head.size + (@repair?.lifted().head.size else 0) }
 
-// Fails with Damaged unless every page is sound. Any changes have to be committed first.
-pub fn Index.check(self) {
-  var in_use = [catalog_page] + check.check_tree(@store, @main)
-  if @repair is some(under_way) { in_use += under_way.check(@store, @main) }
-  check.check_pages(@store, in_use)
+// Fails with Damaged unless the trees are in order, agree with each other, and use just the pages
+// that aren't free. Any changes have to be committed first.
+pub fn Index.check_structure(self) {
+  var in_use = [catalog_page] + structure.check_tree(@store, @main)
+  if @repair is some(under_way) { in_use += under_way.check_structure(@store, @main) }
+  structure.account_for_pages(@store, in_use)
 }

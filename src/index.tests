@@ -43,7 +43,7 @@ fn create_with(names: [Text], table: Table) -> List<Entry> {
 // A reader has to see just these entries by these rules, whichever spelling it asks for.
 fn expect_seen(entries: [Entry], table: Table, spellings: [Text]) {
   var reader = open_to_read("index"), listed = List<Entry>()
-  reader.check()
+  reader.check_structure()
   reader.each_entry(entry => listed.push(entry))
   expect listed == in_order(entries, table) and reader.size() == entries.size
   expect reader.rules().table == table
@@ -211,7 +211,7 @@ test "no change merges or overwrites entries, and one that's refused does nothin
   }
 }
 
-fn open_and_check() { open_to_read("index").check() }
+fn open_and_check() { open_to_read("index").check_structure() }
 
 test "whichever page is damaged during a repair, the index isn't opened" {
   names = "a b c d e f g h".words().map(name => copy name)

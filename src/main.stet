@@ -39,8 +39,10 @@ claim never uses files except [
   io.File.unlock,
 ]
 
-// Nothing is written to an index, unless it's a new one, until all its pages have passed a check.
-claim before journal.save { pages.Pages.check returned _ or pages.create returned _ }
+// Nothing is written to an index, unless it's a new one, until its checksums have been verified.
+claim before journal.save {
+  pages.Pages.verify_checksums returned _ or pages.create returned _
+}
 
 // Only --salvage gets at the pages without the check that an index makes as it's opened.
 claim never uses pages.open_to_salvage except [salvage.open]

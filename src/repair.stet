@@ -5,12 +5,12 @@
 // 2. Repairing keys replaces the branch keys that are only right under the old rules. Its last step
 //    switches the tree to the new rules.
 // 3. Reinserting moves the lifted entries back.
-import ./check
 import ./collation { Key, Rules }
 import ./damage { Damaged }
 import ./holding { Holding }
 import ./pages/page { PageId }
 import ./store { Store }
+import ./structure
 import ./survey
 import ./tree { Tree }
 
@@ -75,7 +75,7 @@ pub fn Repair.step(edit self, edit store: Store, edit main: Tree, size: StepSize
   // A step that switches the rules only succeeds if the tree that it leaves has passed a check.
   claim if succeeds {
     after tree.Tree.switch_rules returned _ {
-      last check.check_tree(checked_store, checked) returned _
+      last structure.check_tree(checked_store, checked) returned _
         and identical(checked, main)
         and identical(checked_store, store)
     }
@@ -133,7 +133,7 @@ fn Repair.end_phase(edit self, edit store: Store, edit main: Tree) {
       main.switch_rules(edit store, @new_rules())
 
       // If the new rules couldn't search the tree, this keeps the switch from being committed.
-      _ = check.check_tree(store, main)
+      _ = structure.check_tree(store, main)
       @progress.phase = :reinserting
     }
     :reinserting => {
@@ -145,7 +145,7 @@ fn Repair.end_phase(edit self, edit store: Store, edit main: Tree) {
 }
 
 // Fails with Damaged unless the lifted entries fit with the main tree. Returns their records.
-pub fn Repair.check(self, store: Store, main: Tree) -> List<PageId> {
+pub fn Repair.check_structure(self, store: Store, main: Tree) -> List<PageId> {
   if main.rules.table != @lifted().rules.table {
     fail Damaged { problem: "the lifted entries are sorted by other rules than the rest" }
   }
@@ -156,5 +156,5 @@ pub fn Repair.check(self, store: Store, main: Tree) -> List<PageId> {
     if keys.has(main.rules.key(entry.name)) { fail tree.misplaced(entry.name) }
   })
 
-  @held.check(store)
+  @held.check_structure(store)
 }

@@ -18,7 +18,10 @@ test "a repair lifts, repairs keys, switches rules and reinserts" {
   var store = Store(pages.create("index", 64)), main = tree_of(edit store, "a b c d e f g h i j")
   var repair = begin(edit store, main, rules_from("j 1\ni 2")), states = List<Text>()
   while repair.progress.phase is not :finished {
-    check.check_pages(store, check.check_tree(store, main) + repair.check(store, main))
+    structure.account_for_pages(
+      store,
+      structure.check_tree(store, main) + repair.check_structure(store, main),
+    )
     in_tree = main.names(store).join("")
     states.push("{repair.progress.phase} {in_tree} {repair.lifted().names(store).join("")}")
     repair.step(edit store, edit main, 1)
@@ -32,7 +35,7 @@ test "a repair lifts, repairs keys, switches rules and reinserts" {
     "reinserting jabcdefgh i",
   ]
   expect main.names(store).join("") == "jiabcdefgh" and repair.progress.lifted == 2
-  check.check_pages(store, check.check_tree(store, main))
+  structure.account_for_pages(store, structure.check_tree(store, main))
 }
 
 test "equal names stop a repair before it takes a page" {
@@ -48,7 +51,7 @@ test "an entry that's both lifted and in the tree is reported" {
   var repair = begin(edit store, main, rules_from("c 1"))
   repair.step(edit store, edit main, 1)
   expect main.insert(edit store, Entry { name: "c", value: "" }) is none
-  expect repair.check(store, main) fails Damaged { problem: `"c" is out of place` }
+  expect repair.check_structure(store, main) fails Damaged { problem: `"c" is out of place` }
 }
 
 test "a tree isn't switched to new rules while an entry is out of order under them" {
@@ -77,7 +80,7 @@ test "rules that were switched in the wrong phase are reported" {
   var store = Store(pages.create("index", 64)), main = tree_of(edit store, "a b c")
   repair = begin(edit store, main, rules_from("c 1"))
   main.switch_rules(edit store, repair.new_rules())
-  expect repair.check(store, main) fails Damaged {
+  expect repair.check_structure(store, main) fails Damaged {
     problem: "the lifted entries are sorted by other rules than the rest",
   }
 }

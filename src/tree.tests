@@ -1,10 +1,10 @@
 import io
 import random
 import system { FakeDisk }
-import ./check
 import ./pages
 import ./pages/page { PageSize }
 import ./samples { rules_from }
+import ./structure
 
 with Fs, Disk, FileInfo, FileControl = FakeDisk.new()
 
@@ -55,7 +55,9 @@ test "a branch that leads to itself is reported" {
   expect tree.names(store) fails Damaged { .. }
 }
 
-fn Tree.expect_sound(self, store: Store) { check.check_pages(store, check.check_tree(store, self)) }
+fn Tree.expect_sound(self, store: Store) {
+  structure.account_for_pages(store, structure.check_tree(store, self))
+}
 
 test "a tree agrees with a plain map as it grows and shrinks" (seed: u64) {
   var store = new_store(), tree = create(edit store, rules_from("x 1"))
@@ -134,7 +136,7 @@ test "a discarded tree leaves every page free" {
   var store = new_store()
   create(edit store, rules_from("a 1")).discard(edit store)
   store.commit()
-  check.check_pages(store, [])
+  structure.account_for_pages(store, [])
 }
 
 fn pages_for(entries: [Entry], page_size: PageSize) -> Int {

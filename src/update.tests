@@ -66,7 +66,7 @@ test "an update is refused at its first fault, or else leaves nothing for a seco
     expect make(edit opened, lines) == model_counts(entries, expected, lines)
     opened.commit()
     expect make(edit opened, lines) is Counts { added: 0, changed: 0, .. }
-    opened.check()
+    opened.check_structure()
     entries.clear()
     opened.each_entry(entry => entries.push(entry))
     expect entries == expected

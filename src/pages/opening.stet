@@ -46,7 +46,7 @@ fn recover(take writer: Writer, take file: io.File) -> Pages {
 
   // A writer gets the file and the header that passed the check.
   claim if succeeds {
-    last Pages.check(checked) returned _
+    last Pages.verify_checksums(checked) returned _
       and identical(checked.file, result.file)
       and checked.header == result.header
   }
@@ -136,13 +136,13 @@ fn checked_pages(take file: io.File, take unfinished: journal.Change?) -> Pages 
   }
 
   pages = as_committed(file, header, unfinished)
-  pages.check()
+  pages.verify_checksums()
   pages
 }
 
 // Fails with Damaged if any page is, whether it's used or free. The fingerprint catches one that
 // was swapped for another version of itself, which its checksum can't.
-fn Pages.check(self) {
+fn Pages.verify_checksums(self) {
   claim if succeeds {
     every id in 1..@header.page_count { is_sound(_, @header.page_size, id) returned true }
   }

@@ -13,7 +13,10 @@ fn problem_with(left: Str, divider: Str, right: Str) -> Text? {
   children: List<PageId> = [store.add(leaf(left)), store.add(leaf(right))]
   store.node_to_change(sample.head.root) = :branch(Branch { keys: [copy divider], children })
   sample = tree.open(store, tree.Head { ..sample.head, size: 3 })
-  check_pages(store, check_tree(store, sample)) catch Damaged(damage) { return damage.problem }
+  account_for_pages(store, check_tree(store, sample)) catch Damaged(damage) {
+    return damage.problem
+  }
+
   none
 }
 
@@ -31,9 +34,9 @@ test problem_with {
 test "a page that's lost or used twice is reported" {
   var store = Store(pages.create("index", 64))
   id = store.add(leaf(""))
-  expect check_pages(store, [id]) succeeds
-  expect check_pages(store, []) fails Damaged { problem: "a page is neither used nor free" }
-  expect check_pages(store, [id, id]) fails Damaged { problem: "a page has two uses" }
+  expect account_for_pages(store, [id]) succeeds
+  expect account_for_pages(store, []) fails Damaged { problem: "a page is neither used nor free" }
+  expect account_for_pages(store, [id, id]) fails Damaged { problem: "a page has two uses" }
 }
 
 test "leaves at different depths are reported" {

@@ -1,5 +1,5 @@
-// Reads everything, and fails with Damaged unless it all fits together. It compares whole keys, so
-// it doesn't depend on the quick comparison that searches use.
+// Fails with Damaged unless what the pages hold fits together, which their checksums can't show. It
+// compares whole keys, so it doesn't depend on the quick comparison that searches use.
 import ./collation { Key }
 import ./damage { Damaged }
 import ./pages/page { PageId }
@@ -39,7 +39,7 @@ pub fn check_tree(store: Store, tree: Tree) -> List<PageId> {
 }
 
 // Every page but the header has to be in just one of these records, or else be free.
-pub fn check_pages(store: Store, records: [PageId]) {
+pub fn account_for_pages(store: Store, records: [PageId]) {
   ids = records.flat_map(id => store.file.chain(id)) + store.file.free_pages()
   verify(Set.of(ids).size == ids.size, "a page has two uses")
   verify(ids.size == store.file.count() - 1, "a page is neither used nor free")
