@@ -47,7 +47,11 @@ pub fn open_to_read(folder: Path) -> Index {
 }
 
 pub fn open_to_write(folder: Path) -> Index {
-  claim if succeeds { pages.Pages.verify_checksums returned _ }
+  // The index is on the file whose pages were found to be sound, and from one commit.
+  claim if succeeds {
+    last pages.Pages.verify_checksums(checked) returned _
+      and pages.is_same_file(checked, result.store.file)
+  }
 
   read_catalog(Store(pages.open_to_write(folder)))
 }

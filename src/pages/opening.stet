@@ -17,7 +17,20 @@ pub fn create(folder: Path, page_size: PageSize) -> Pages {
   Pages { file: none, writer, header }
 }
 
+// A writer's pages aren't identical to the ones that were checked, since opening may commit to
+// them. But they're in the same open file, and only the fingerprints in the header may differ.
+pub spec fn is_same_file(checked: Pages, opened: Pages) -> Bool {
+  identical(checked.file, opened.file)
+    and checked.header.page_size == opened.header.page_size
+    and checked.header.page_count == opened.header.page_count
+    and checked.header.first_free == opened.header.first_free
+}
+
 pub fn open_to_write(folder: Path) -> Pages {
+  claim if succeeds {
+    last Pages.verify_checksums(checked) returned _ and is_same_file(checked, result)
+  }
+
   var pages = open_and_recover(folder)
 
   // This commit writes only the header, so its journal can be matched against all the other pages.
