@@ -6,29 +6,13 @@ import server/scenarios {
   CommandResult, check_all_or_nothing, check_concurrent, main_host, power_loss, read_file_bytes,
   run_command, start_command, write_file,
 }
-
-// Capitals count as their small letters, and a dash sorts first.
-const old_rules = "- 1\na 2\nA 2\nb 3\nB 3\nc 4\nd 5\nh 6\n"
-
-// Runs a scene on a machine that has the file `old`, and an empty index `ix` with those rules.
-fn with_index(scene: fn()) {
-  scenarios.run(main, autostart: false, files: [("old", old_rules)], () => {
-    expect output_of("ix create old --page-size 64") == ""
-    scene()
-  })
+import ./scenes/machine {
+  failure, old_rules, output_of, remove_journal, run_with_failing_pages, saved_pages, with_files,
+  with_index,
 }
-
-// Runs a command that has to succeed. It may say that it has waited long for another one.
-fn output_of(arguments: Str, input: Str = "") -> Text {
-  outcome = run_command(arguments, input: input)
-  complaints =
-    outcome.stderr.lines().filter(line => not line.starts_with("waiting for the lock on "))
-  expect complaints == [] and outcome.exit_code == 0
-  outcome.stdout
-}
-
-fn failure(exit_code: Int, message: Str) -> CommandResult {
-  CommandResult { exit_code, stderr: "recollate: {message}\n" }
+import ./scenes/sample {
+  decision_message, expect_every_entry_found, expect_repaired, finished, new_rules,
+  repaired_entries, sample_entries, with_sample,
 }
 
 test "entries are listed by the rules, and found by any equal name" with scenarios {
@@ -128,10 +112,6 @@ test "bad requests are explained" with scenarios {
     expect run_command("ix add a '1\n'") == failure(2, "a value can't have a line break")
     expect run_command("--help").stdout.contains("usage")
   })
-}
-
-fn saved_pages() -> List<u8> {
-  read_file_bytes("ix/pages") else panic("the index was created")
 }
 
 test "a damaged index is reported" with scenarios {
@@ -245,14 +225,6 @@ test "a command that can't finish an earlier change doesn't call its own safe" w
   })
 }
 
-// By default, the disk fails after the two syncs that save a journal.
-fn run_with_failing_pages(arguments: Str, syncs: Size = 2) -> CommandResult {
-  main_host().edit_disk((edit disk) => disk.syncs_before_failure = syncs)
-  outcome = run_command(arguments)
-  main_host().edit_disk((edit disk) => disk.syncs_before_failure = none)
-  outcome
-}
-
 table Concurrent | arguments: Str {
   add            | "ix add b 1"
   add_equal      | "ix add B 2"
@@ -278,20 +250,6 @@ test "a reader that goes away ends the tool with 141" with scenarios {
   })
 }
 
-// Capitals still count as small letters, but "ch" comes after "h", and dashes are ignored.
-const new_rules = "- 0\na 2\nA 2\nb 3\nB 3\nc 4\nd 5\nh 6\nch 7\n"
-
-// Only "-hb", "cha" and "chb" have to move. Adding them in this order makes "chb" a branch key.
-const sample_entries = "ca\t4\ncha\t5\nchb\t6\nd\t7\nda\t8\nha\t9\nBa\t3\na\t2\n-hb\t1\n"
-
-fn with_sample(scene: fn()) {
-  with_index(() => {
-    write_file("new", new_rules)
-    _ = output_of("ix load", sample_entries)
-    scene()
-  })
-}
-
 test "a preview shows the moves, and changes nothing" with scenarios {
   with_sample(() => {
     saved = read_file_bytes("ix/pages")
@@ -312,9 +270,6 @@ test "a preview shows the moves, and changes nothing" with scenarios {
 
 const equal_lines = "equal \"B-a\" \"Ba\" \"ba-\"\nequal \"-d\" \"d\"\n"
 
-const decision_message = "recollate: 2 groups of names would count as equal: "
-  + "rename or delete all but one in each, or use other rules\n"
-
 test "a preview lists the names that would count as equal" with scenarios {
   with_sample(() => {
     _ = output_of("ix load", "B-a\nba-\n-d\n")
@@ -323,24 +278,6 @@ test "a preview lists the names that would count as equal" with scenarios {
     expect outcome.stdout.ends_with("\n4 of 12 entries would move\n{equal_lines}")
   })
 }
-
-const repaired_entries = "a\t2\nBa\t3\nca\t4\nd\t7\nda\t8\nha\t9\n-hb\t1\ncha\t5\nchb\t6\n"
-
-fn expect_every_entry_found() {
-  for line in sample_entries.lines() {
-    expect output_of("ix get -- {line.cut('\t').0}") == "{line}\n"
-  }
-
-  expect output_of("ix check") == "the index is sound, and has 9 entries\n"
-}
-
-fn expect_repaired() {
-  expect output_of("ix list") == repaired_entries and output_of("ix rules") == new_rules
-  expect output_of("ix status") == "9 entries\nno repair is under way\n"
-  expect_every_entry_found()
-}
-
-const finished = "the repair is finished: 3 entries lifted out, 1 branch key replaced\n"
 
 test "a repair puts the entries in the new order, once" with scenarios {
   with_sample(() => {
@@ -381,7 +318,7 @@ test "a repair can be paused in each phase, and holds off changes until it's fin
 test "a paused repair still ignores case, and ends with ch as a letter of its own" with scenarios {
   before = "# Case is ignored.\na 1.1\nA 1.1\nc 2.1\nd 3.1\nh 4.1\ns 5.1\nß 5.1 5.1\n"
   after = "a 1.1\nA 1.2\nc 2.1\nd 3.1\nh 4.1\nch 5.1\ns 6.1\nß 6.1 6.1\n"
-  scenarios.run(main, autostart: false, files: [("old", before), ("new", after)], () => {
+  with_files([("old", before), ("new", after)], () => {
     expect output_of("ix create old") == ""
     expect output_of("ix load", "cha\t1\nAd\t2\nda\t3\nha\t4\naß\t5\nz\t6") == "added 6 entries\n"
     expect run_command("ix delete ad")
@@ -478,7 +415,7 @@ test "a repair's journal isn't written over a copy of the pages that was put bac
     }
 
     expect saved_pages() == backup and read_file_bytes("ix/journal") == left_behind
-    main_host().edit_disk((edit disk) => _ = disk.files.swap_remove("ix/journal"))
+    remove_journal()
     expect output_of("ix repair new") == finished
     expect_repaired()
   })
@@ -740,7 +677,7 @@ test "a sheet gives the same moves and counts as its decisions made by commands"
 }
 
 test "an update adds and changes entries, and counts each name once" with scenarios {
-  scenarios.run(main, autostart: false, files: [("rules", "a 2\nb 3\nc 1\n")], () => {
+  with_files([("rules", "a 2\nb 3\nc 1\n")], () => {
     _ = output_of("ix create rules")
     expect output_of("ix load --update", "a\t1\nab\t2\nb\t3\nc\t4\n")
       == "4 added, 0 changed, 0 unchanged\n"
@@ -872,7 +809,7 @@ test "whenever a writer's folder is swapped, even in a commit, both indexes stay
 
       move("ix", "backup")
       move("aside", "ix")
-      main_host().edit_disk((edit disk) => _ = disk.files.swap_remove("ix/journal"))
+      remove_journal()
       write_file("ix/pages", mine)
     }
 
@@ -895,7 +832,7 @@ test "whenever a writer's pages are replaced, it doesn't call a lost change safe
       if swapped is none { return }
       if outcome.exit_code != 0 { expect outcome == failure(1, overtaken_message) }
       expect saved_pages() == mine
-      main_host().edit_disk((edit disk) => _ = disk.files.swap_remove("ix/journal"))
+      remove_journal()
     }
 
     panic("some of the command's file operations weren't tried")
@@ -982,7 +919,7 @@ test "salvage gets past a wrong size, a bad leaf and a damaged journal" with sce
 const stdin_message = "--stdin only reads a NAME, which has to be given as -"
 
 test "a value or a new name on standard input isn't stored as a dash" with scenarios {
-  scenarios.run(main, autostart: false, files: [("rules", "a 2\nb 3\nc 1\n")], () => {
+  with_files([("rules", "a 2\nb 3\nc 1\n")], () => {
     _ = output_of("ix create rules")
     _ = output_of("ix load", "a\t1\nb\t2\nc\t3\n")
     expect run_command("ix set a - --stdin", input: "long value\n") == failure(2, stdin_message)
