@@ -17,7 +17,7 @@ pub data Catalog { main: tree.Head, repair: repair.Saved? }
 
 Catalog is Bytes { is_saved = true }
 
-const catalog_page: PageId = 1
+pub const catalog_page: PageId = 1
 
 pub type Index { store: Store, main: Tree, repair: Repair? = none }
 

@@ -32,7 +32,7 @@ fn fewest_moves(keys: [ModelKey]) -> Int {
 }
 
 // Returns the entries in their old order.
-fn create_with(names: [Text], table: Table) -> List<Entry> {
+fn create_index(names: [Text], table: Table) -> List<Entry> {
   entries = names.map(name => Entry { name, value: "{name.size}{name}" })
   var index = create("index", table, 64)
   for entry in entries { index.add(entry) }
@@ -86,7 +86,7 @@ test "a repair can add levels, or take them away" {
 }
 
 fn expect_repair(old_table: Table, new_table: Table, spellings: [Text], is_interrupted: Bool) {
-  entries = create_with(distinct_names(distinct_names(spellings, old_table), new_table), old_table)
+  entries = create_index(distinct_names(distinct_names(spellings, old_table), new_table), old_table)
   fewest = fewest_moves(entries.map(entry => model_key(new_table, entry.name)))
 
   moves = open_to_read("index").survey(Rules(new_table)).moves()
@@ -128,7 +128,7 @@ test "a repair stops just when names become equal, and reports them all" (story:
   old_table = table_of(story.before)
   new_table = table_of(story.after)
   spellings = random_names(12, [old_table, new_table], story.seed)
-  entries = create_with(distinct_names(spellings, old_table), old_table)
+  entries = create_index(distinct_names(spellings, old_table), old_table)
   names = in_order(entries, new_table).map(entry => copy entry.name)
   expected =
     names.group_by(name => model_key(new_table, name)).values().filter(group => group.size > 1)
@@ -140,7 +140,7 @@ test "a repair stops just when names become equal, and reports them all" (story:
 }
 
 test "entries can't be changed while a repair is unfinished" {
-  _ = create_with(["a", "b"], weights.parse(""))
+  _ = create_index(["a", "b"], weights.parse(""))
   var index = open_to_write("index")
   expect index.begin_repair(weights.parse("b 1"))
   entry = Entry { name: "a", value: "" }
@@ -188,7 +188,7 @@ test "no change merges or overwrites entries, and one that's refused does nothin
   requests: List<Request>,
 ) {
   table = weights.parse("- 0")
-  var entries = create_with(["a", "b"], table), index = open_to_write("index")
+  var entries = create_index(["a", "b"], table), index = open_to_write("index")
   for at, request in requests.first_items(30) {
     value = "{at}".repeat(at)
     expected = after_request(entries, request, value, table)
@@ -215,7 +215,7 @@ fn open_and_check() { open_to_read("index").check_structure() }
 
 test "whichever page is damaged during a repair, the index isn't opened" {
   names = "a b c d e f g h".words().map(name => copy name)
-  _ = create_with(names, weights.parse(""))
+  _ = create_index(names, weights.parse(""))
   var index = open_to_write("index")
   expect index.begin_repair(weights.parse("h 1\nd 2"))
   for _ in 0..each(0..5) { _ = index.repair_step(1) }
@@ -234,7 +234,7 @@ test "whichever page is damaged during a repair, the index isn't opened" {
 
 // Returns the file as it was after each commit of some changes, and of a repair.
 fn versions_of_pages() -> List<List<u8>> {
-  _ = create_with(["a", "b", "c", "d", "e", "f", "g", "h"], weights.parse(""))
+  _ = create_index(["a", "b", "c", "d", "e", "f", "g", "h"], weights.parse(""))
   var index = open_to_write("index"), versions: List<List<u8>> = [io.read("index/pages")]
   for step in 0..8 {
     match step {

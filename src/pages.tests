@@ -3,7 +3,7 @@ import tasks
 
 with Fs, Disk, FileInfo, FileControl = FakeDisk.new()
 
-fn create_with(texts: [Str]) {
+fn create_pages(texts: [Str]) {
   var pages = create("index", 64)
   for text in texts {
     id = pages.allocate()
@@ -16,7 +16,7 @@ fn create_with(texts: [Str]) {
 fn text_of(id: PageId) -> Text { open_to_read("index").read(id).cut(0).0.utf8_lossy() }
 
 test "only committed pages last" {
-  create_with(["one", "two"])
+  create_pages(["one", "two"])
   var pages = open_to_write("index")
   pages.write(1, copy "changed".bytes)
   expect pages.read(1).starts_with("changed") and text_of(1) == "one"
@@ -28,12 +28,12 @@ test "an index is created once, and isn't there until its first commit" {
   expect open_to_read("index") fails OpenError.no_index
   _ = create("index", 64)
   expect open_to_write("index") fails OpenError.no_index
-  create_with(["one"])
+  create_pages(["one"])
   expect create("index", 64) fails OpenError.exists
 }
 
 test "released pages are used again, and come back blank" {
-  create_with(["one", "two", "three"])
+  create_pages(["one", "two", "three"])
   var pages = open_to_write("index")
   pages.release(1)
   pages.release(3)
@@ -49,7 +49,7 @@ fn change_both_pages() {
 }
 
 test "after a power cut, a reader sees what the next writer recovers" {
-  create_with(["old", "old"])
+  create_pages(["old", "old"])
   if each(false, true) { remove_fingerprint() }
   Disk.garbles_torn_writes = each(false, true)
   Disk.power_loss_after = each(0..28)
@@ -63,7 +63,7 @@ test "after a power cut, a reader sees what the next writer recovers" {
 }
 
 test "a reader gets in while a writer commits again and again" {
-  create_with(["0"])
+  create_pages(["0"])
   seen = tasks.map_index(2, task => {
     if task == 0 {
       var pages = open_to_write("index")
@@ -83,7 +83,7 @@ test "a reader gets in while a writer commits again and again" {
 }
 
 test "any changed byte, and any cut, is reported" {
-  create_with(["one"])
+  create_pages(["one"])
   var saved = io.read("index/pages")
   at = each(0..128)
   if each(true, false) { saved.truncate(at) } else { saved[at] ^= 0x40 }
@@ -93,10 +93,10 @@ test "any changed byte, and any cut, is reported" {
 
 test "after a power cut in its first commit, an index is whole, or can be created" {
   Disk.power_loss_after = each(0..24)
-  create_with(["one"]) catch _ {}
+  create_pages(["one"]) catch _ {}
   Disk.restart(each(0..10))
 
-  create_with(["one"]) catch OpenError(:exists) {}
+  create_pages(["one"]) catch OpenError(:exists) {}
   expect text_of(1) == "one" and not io.exists("index/journal")
 }
 
@@ -121,28 +121,28 @@ fn expect_refused(problem: Str) {
 }
 
 test "a journal whose pages are missing is reported" {
-  create_with(["one"])
+  create_pages(["one"])
   leave_journal(1, "two")
   io.remove("index/pages")
   expect_refused("there's a journal, but its pages are missing")
 }
 
 test "a good page in the wrong place is reported" {
-  create_with(["one", "two"])
+  create_pages(["one", "two"])
   saved = io.read("index/pages")
   io.save("index/pages", concat([saved[..128], saved[64..128]]))
   expect text_of(2) fails Damaged { problem: "page 2 fails its checksum" }
 }
 
 test "a list of pages that never ends is reported" {
-  create_with(["one"])
+  create_pages(["one"])
   var pages = open_to_write("index")
   pages.write(1, page_linked_to(1))
   expect pages.chain(1) fails Damaged { .. }
 }
 
 test "a page that was swapped for its older version is reported, and isn't built on" {
-  create_with(["old", "old"])
+  create_pages(["old", "old"])
   older = io.read("index/pages")
   change_both_pages()
   io.save("index/pages", concat([io.read("index/pages")[..128], older[128..]]))
@@ -182,7 +182,7 @@ fn remove_fingerprint() {
 }
 
 test "a file from before there were fingerprints is sound, and a commit gives it one" {
-  create_with(["one", "two"])
+  create_pages(["one", "two"])
   remove_fingerprint()
   expect open_to_read("index") succeeds
   change_page(1, "new")
@@ -201,7 +201,7 @@ fn tear_header() {
 }
 
 test "a journal isn't used with an older copy of its pages" {
-  create_with(["one", "two"])
+  create_pages(["one", "two"])
   older = io.read("index/pages")
   change_page(1, "new")
   leave_journal(2, "new")
@@ -212,7 +212,7 @@ test "a journal isn't used with an older copy of its pages" {
 }
 
 test "a journal can't undo a later commit" {
-  create_with(["one"])
+  create_pages(["one"])
   leave_journal(1, "two")
   stale = io.read("index/journal")
   change_page(1, "three")
@@ -221,14 +221,14 @@ test "a journal can't undo a later commit" {
 }
 
 test "a journal isn't used with pages that were cut or extended" {
-  create_with(["one"])
+  create_pages(["one"])
   leave_journal(1, "two")
   io.open_to_write("index/pages").resize(each(0, 64, 127, 129))
   expect_refused(other_pages)
 }
 
 test "a journal is used with its own pages, whatever became of their header" {
-  create_with(["one", "two"])
+  create_pages(["one", "two"])
   if each(false, true) { remove_fingerprint() }
   leave_journal(2, "new")
   if each(false, true) { tear_header() }
@@ -238,7 +238,7 @@ test "a journal is used with its own pages, whatever became of their header" {
 }
 
 test "a journal from before there were fingerprints is only used with pages that have none" {
-  create_with(["one"])
+  create_pages(["one"])
   leave_journal(1, "two")
   folder = io.Folder.open_to_edit("index")
   var change = journal.unfinished(folder) else panic("a journal was left")
@@ -252,7 +252,7 @@ test "a journal from before there were fingerprints is only used with pages that
 }
 
 test "the first journal of a file with no fingerprint isn't used with another such file" {
-  create_with(["mine"])
+  create_pages(["mine"])
   remove_fingerprint()
   mine = io.read("index/pages")
   change_page(1, "other")
@@ -263,15 +263,15 @@ test "the first journal of a file with no fingerprint isn't used with another su
 }
 
 test "no kind of commit leaves a journal that's used with a file that differs in any page" {
-  create_with(each("x", "x two", "one x", "x x", "one two x").words().list())
+  create_pages(each("x", "x two", "one x", "x x", "one two x").words().list())
   if each(false, true) { remove_fingerprint() }
   other = io.read("index/pages")
   io.remove("index/pages")
 
   if each(false, true) {
-    leave_first_journal(() => create_with(["one", "two"]))
+    leave_first_journal(() => create_pages(["one", "two"]))
   } else {
-    create_with(["one", "two"])
+    create_pages(["one", "two"])
     if each(false, true) { remove_fingerprint() }
     id: PageId = each(1, 2)
     leave_first_journal(() => change_page(id, "new"))
@@ -294,7 +294,7 @@ fn leave_first_journal<E>(work: fn() fails E) {
 }
 
 test "a writer whose lock was removed doesn't overwrite the next writer's change" {
-  create_with(["one"])
+  create_pages(["one"])
   var slow = open_to_write("index")
   slow.write(1, copy "slow".bytes)
   io.remove("index/writer.lock")
@@ -309,7 +309,7 @@ type Turn = open | commit | commit_to_journal
 test "however writers overlap, a commit is made just if it has seen every earlier one" (
   turns: List<(Bool, Turn)>,
 ) {
-  create_with(["0"])
+  create_pages(["0"])
   var writers: List<Pages?> = [none, none], commits_seen = [0, 0], commits = 0
   for (is_first, turn) in [(true, Turn.open), (false, Turn.open)] + turns.first_items(30) {
     who = if is_first { 0 } else { 1 }
@@ -344,7 +344,7 @@ test "however writers overlap, a commit is made just if it has seen every earlie
 }
 
 test "any changed byte stops a file from being opened, unless a journal will rewrite its page" {
-  create_with(["one", "two"])
+  create_pages(["one", "two"])
   if each(false, true) { remove_fingerprint() }
   has_journal = each(false, true)
   if has_journal { leave_journal(2, "new") }
@@ -366,28 +366,28 @@ test "any changed byte stops a file from being opened, unless a journal will rew
 }
 
 // Returns the text of page 1, and the first damage that was skipped.
-fn salvaged() -> (Text, Text?) {
+fn salvage_first_page() -> (Text, Text?) {
   var skipped = Skipped()
   text = open_to_salvage("index", edit skipped).read(1).cut(0).0.utf8_lossy()
   (text, skipped.first.map(damage => copy damage.problem))
 }
 
 test "salvage uses a file's own journal, whatever the file's size" {
-  create_with(["one", "two"])
+  create_pages(["one", "two"])
   leave_journal(1, "new")
   io.open_to_write("index/pages").resize(each(64, 191, 192, 193, 300))
-  expect salvaged() == ("new", none)
+  expect salvage_first_page() == ("new", none)
 }
 
 test "salvage skips a journal that was written for other pages" {
-  create_with(["one", "two"])
+  create_pages(["one", "two"])
   older = io.read("index/pages")
   change_page(2, "new")
   leave_journal(1, "new")
   io.save("index/pages", older)
   if each(false, true) { remove_fingerprint() }
   if each(false, true) { tear_header() }
-  expect salvaged() == ("one", other_pages)
+  expect salvage_first_page() == ("one", other_pages)
 }
 
 test "salvage works out the page size if the header is lost" {
@@ -396,5 +396,5 @@ test "salvage works out the page size if the header is lost" {
   pages.write(id, copy "one".bytes)
   pages.commit()
   io.open_to_write("index/pages").write_at(0, [0; 64])
-  expect salvaged() == ("one", "the header isn't an index's")
+  expect salvage_first_page() == ("one", "the header isn't an index's")
 }

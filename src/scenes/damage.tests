@@ -1,5 +1,6 @@
 // What commands do with a damaged index, with and without --salvage.
 import server/scenarios { CommandResult, read_file_bytes, run_command, write_file }
+import ../pages/headers
 import ./machine {
   failure, old_rules, output_of, remove_journal, run_with_failing_pages, saved_pages, with_index,
 }
@@ -31,7 +32,7 @@ test "a repair doesn't begin on an index with a damaged free page" with scenario
   with_sample(() => {
     _ = output_of("ix repair new")
     var damaged_pages = saved_pages()
-    first_free = Int(damaged_pages[20])
+    first_free = (headers.decode(damaged_pages) else panic("the header is sound")).first_free
     damaged_pages[first_free * 64 + 30] ^= 1
     write_file("ix/pages", damaged_pages)
     for command in ["preview old", "repair old"] {
