@@ -104,9 +104,9 @@ test "a writer that was waiting as its index was replaced finishes neither one's
   for at, folder in folders {
     create_and_load(folder, "a\t{at}\n")
     if each(false, true) {
-      Disk.syncs_before_failure = 2  // These save the journal.
-      expect change(folder, (edit opened) => opened.delete("a")) fails journal.OnlyJournaled { .. }
-      Disk.syncs_before_failure = none
+      expect journal.fail_once_saved(
+        () => _ = change(folder, (edit opened) => opened.delete("a"))
+      ) fails journal.OnlyJournaled { .. }
     }
   }
 

@@ -2,6 +2,20 @@ import system { FakeDisk }
 
 with Fs, Disk, FileInfo, FileControl = FakeDisk.new()
 
+// One sync is for the journal's bytes, and one for its name.
+pub const syncs_to_save = 2
+
+// Makes the disk fail as soon as the commit in `work` has saved its journal.
+pub fn fail_once_saved<E>(work: fn() fails E) {
+  Disk.syncs_before_failure = syncs_to_save
+  work() catch e {
+    Disk.syncs_before_failure = none
+    fail e
+  }
+
+  Disk.syncs_before_failure = none
+}
+
 fn sample_change() -> Change {
   Change { old_size: 4, writes: Map.of_pairs([(0, copy "AB".bytes), (4, copy "EF".bytes)]) }
 }

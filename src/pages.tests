@@ -105,9 +105,7 @@ fn leave_journal(id: PageId, text: Str) {
   saved = io.read("index/pages")
   var pages = open_and_recover("index")
   pages.write(id, copy text.bytes)
-  Disk.syncs_before_failure = 2  // These save the journal.
-  expect pages.commit() fails journal.OnlyJournaled { .. }
-  Disk.syncs_before_failure = none
+  expect journal.fail_once_saved(() => pages.commit()) fails journal.OnlyJournaled { .. }
   io.save("index/pages", saved)
 }
 
@@ -321,17 +319,15 @@ test "however writers overlap, a commit is made just if it has seen every earlie
     }
 
     var is_made = true
-    if turn is :commit_to_journal { Disk.syncs_before_failure = 2 }
     saved = io.read("index/pages")
     {
       // After a failure it's dropped, which frees its locks.
       var writer = writers[who].take() else panic("it's open")
       writer.write(1, copy "{commits + 1}".bytes)
-      writer.commit()
+      if turn is :commit { writer.commit() } else { journal.fail_once_saved(() => writer.commit()) }
       writers[who] = writer
     } catch e {
       is_made = e is journal.OnlyJournaled(_)
-      Disk.syncs_before_failure = none
       if is_made { io.open_to_write("index/pages").write_at(0, saved) }
     }
 
@@ -345,7 +341,8 @@ test "however writers overlap, a commit is made just if it has seen every earlie
 
 test "any changed byte stops a file from being opened, unless a journal will rewrite its page" {
   create_pages(["one", "two"])
-  if each(false, true) { remove_fingerprint() }
+  is_early = each(false, true)
+  if is_early { remove_fingerprint() }
   has_journal = each(false, true)
   if has_journal { leave_journal(2, "new") }
 
@@ -358,11 +355,9 @@ test "any changed byte stops a file from being opened, unless a journal will rew
     return
   }
 
-  files = copy Fs.files
-  expect open_to_read("index") fails Damaged { .. }
-  expect open_to_write("index") fails Damaged { .. }
-  expect create("index", 64) fails Damaged { .. }
-  expect Fs.files == files
+  // With no fingerprint in the header, a journal is matched by the checksums that the pages store.
+  is_unmatched = is_early and has_journal and at % 64 >= 64 - checksum_size
+  expect_refused(if is_unmatched { other_pages } else { "page {at / 64} fails its checksum" })
 }
 
 // Returns the text of page 1, and the first damage that was skipped.

@@ -1,5 +1,6 @@
 // The scenes in this folder run the real main on a simulated machine. This is what they share.
 import server/scenarios { CommandResult, main_host, read_file_bytes, run_command }
+import ../journal
 import ../main
 
 // Capitals count as their small letters, and a dash sorts first.
@@ -39,8 +40,11 @@ pub fn remove_journal() {
   main_host().edit_disk((edit disk) => _ = disk.files.swap_remove("ix/journal"))
 }
 
-// By default, the disk fails after the two syncs that save a journal.
-pub fn run_with_failing_pages(arguments: Str, syncs: Size = 2) -> CommandResult {
+// By default, the disk fails once a journal has been saved.
+pub fn run_with_failing_pages(
+  arguments: Str,
+  syncs: Size = journal.syncs_to_save,
+) -> CommandResult {
   main_host().edit_disk((edit disk) => disk.syncs_before_failure = syncs)
   outcome = run_command(arguments)
   main_host().edit_disk((edit disk) => disk.syncs_before_failure = none)
