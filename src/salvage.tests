@@ -3,13 +3,14 @@ import io
 import random
 import system { FakeDisk }
 import ./commands { create_and_load }
+import ./pages/page { PageSize }
 import ./records
 import ./weights
 
 with Fs, Disk, FileInfo, FileControl = FakeDisk.new()
 
 // The names are numbers, which the repair reverses. Some leaves and branches take several pages.
-fn create_to_salvage(edit rng: random.Rng, page_size: page.PageSize) {
+fn create_to_salvage(edit rng: random.Rng, page_size: PageSize) {
   entries = List.filled_by(24, n => {
     name = "{n / 4}{"x".repeat(if n < 4 { 60 } else { 0 })}{n % 4}"
     "{name}\t<{n}{"v".repeat([0, 0, 0, 30, 120][rng.below(5)])}>\n"
