@@ -2,29 +2,17 @@
 """Damages and replaces real indexes, under the built program."""
 import fcntl
 import os
-import shutil
 import subprocess
 import time
 from pathlib import Path
 
-PROGRAM = os.environ["PROGRAM"]
+from program import PROGRAM, load, run
+
 LINES = [f"name{number:05}\tvalue\n" for number in range(1, 10_001)]
 
 
-def run(*arguments, input=None, exit_code=0, complaint=""):
-    done = subprocess.run([PROGRAM, *arguments], input=input, capture_output=True, text=True)
-    assert done.returncode == exit_code and complaint in done.stderr, (arguments, done.returncode, done.stderr)
-    return done.stdout
-
-
-def load(index, lines, page_size=4096):
-    shutil.rmtree(index, ignore_errors=True)
-    run(index, "create", "plain", "--page-size", str(page_size))
-    run(index, "load", input="".join(lines))
-
-
 def salvage_and_rebuild():
-    load("ix", LINES)
+    load("ix", "".join(LINES))
     pages = Path("ix/pages")
     sound = pages.read_bytes()
     outside_last_page = [line for line in LINES if line[:9].encode() not in sound[-4096:]]
@@ -41,15 +29,15 @@ def salvage_and_rebuild():
 
 
 def a_lost_header():
-    load("ix", LINES, page_size=65_536)
+    load("ix", "".join(LINES), page_size=65_536)
     with open("ix/pages", "r+b") as pages:
         pages.write(bytes(65_536))
     assert run("ix", "list", "--salvage", exit_code=4, complaint="incomplete") == "".join(LINES)
 
 
 def replaced_during_a_repair(swap):
-    load("ix", LINES)
-    load("new", LINES[:5])
+    load("ix", "".join(LINES))
+    load("new", "".join(LINES[:5]))
     repair = subprocess.Popen([PROGRAM, "ix", "repair", "down", "--step-size", "1"], stderr=subprocess.PIPE)
     try:
         while "no repair" in run("ix", "status"):

@@ -8,16 +8,11 @@ import string
 import subprocess
 import time
 
-PROGRAM = os.environ["PROGRAM"]
+from program import PROGRAM, load, run
+
 ALPHABET = string.ascii_lowercase
 rng = random.Random(1)
 SHUFFLED = "".join(rng.sample(ALPHABET, len(ALPHABET)))
-
-
-def run(*arguments, input=None, exit_code=0):
-    done = subprocess.run([PROGRAM, *arguments], input=input, capture_output=True, text=True)
-    assert done.returncode == exit_code, (arguments, done.returncode, done.stderr)
-    return done.stdout
 
 
 def write_rules(path, letters):
@@ -27,11 +22,6 @@ def write_rules(path, letters):
 
 def as_lines(names):
     return "".join(f"{name}\t{name.upper()}\n" for name in names)
-
-
-def load(index, names, page_size=4096):
-    run(index, "create", "plain", "--page-size", str(page_size))
-    run(index, "load", input=as_lines(names))
 
 
 def random_names(count):
@@ -65,7 +55,7 @@ def shuffled(name):
 def a_million_entries():
     names = random_names(1_000_000)
     fewest = fewest_moves(names, ch_last)
-    load("million", names)
+    load("million", as_lines(names))
     assert run("million", "preview", "ch").endswith(f"\n{fewest:,} of 1,000,000 entries would move\n")
     assert f"finished: {fewest:,} entries lifted out" in run("million", "repair", "ch")
     expect_repaired("million", names, ch_last)
@@ -74,7 +64,7 @@ def a_million_entries():
 def a_sheet_of_20_000_lines():
     plain = random_names(490_000)
     doubled = sorted(plain[:10_000], key=ch_last)
-    load("sheet", plain + [name + "-" for name in doubled])
+    load("sheet", as_lines(plain + [name + "-" for name in doubled]))
     with open("ch") as rules, open("no_dashes", "w") as file:
         file.write(rules.read() + "- 0\n")
 
@@ -112,7 +102,7 @@ def a_sheet_of_20_000_lines():
 
 def a_fresh_export():
     names = random_names(510_000)
-    load("export", names[:470_000])
+    load("export", as_lines(names[:470_000]))
     values = {name: name.upper() for name in names}
     values.update((name, name * rng.randrange(4)) for name in names[10_000:410_000])
     export = "".join(f"{name}\t{values[name]}\n" for name in rng.sample(names[10_000:], 500_000))
@@ -125,7 +115,7 @@ def a_fresh_export():
 
 def names_larger_than_a_page():
     names = [name * rng.choice([1, 500, 20_000]) for name in random_names(200)]
-    load("long", names)
+    load("long", as_lines(names))
     run("long", "repair", "ch", "--step-size", "7")
     expect_repaired("long", names, ch_last)
     longest = max(names, key=len)
@@ -137,8 +127,7 @@ def one_long_entry():
     write_rules("down", "9876543210")
 
     def sizes(index, lines):
-        run(index, "create", "plain")
-        run(index, "load", input="".join(lines))
+        load(index, "".join(lines))
         loaded = os.path.getsize(f"{index}/pages")
         run(index, "repair", "down", "--step-size", "20000")
         run(index, "check")
@@ -157,7 +146,7 @@ def one_long_entry():
 
 def more_pages_than_the_cache_keeps():
     names = [name + "x" * 9_000 for name in random_names(1_500)]
-    load("wide", names, page_size=65_536)
+    load("wide", as_lines(names), page_size=65_536)
     run("wide", "repair", "shuffled", "--step-size", "200")
     expect_repaired("wide", names, shuffled)
 
@@ -165,7 +154,7 @@ def more_pages_than_the_cache_keeps():
 def kills_and_readers():
     names = random_names(30_000)
     fewest = fewest_moves(names, shuffled)
-    load("killed", names)
+    load("killed", as_lines(names))
 
     # Steps of one entry are slow enough for the readers and the kill to meet a running repair.
     # Between kills, larger steps take the repair on through its phases.
