@@ -10,7 +10,6 @@ import ./index { Index, Refusal }
 import ./input { bad_line, read_entries, read_sheet }
 import ./journal
 import ./lines
-import ./nodes { Entry }
 import ./pages/page { PageSize }
 import ./reader
 import ./repair { EqualNames, Progress, StepSize }

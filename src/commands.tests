@@ -1,6 +1,7 @@
 // What the commands that write do when their index is replaced under them.
 import system { FakeDisk }
 import tasks
+import ./nodes { Entry }
 import ./pages
 import ./pages/locks { Overtaken }
 
